@@ -1,0 +1,119 @@
+// An insurance offer, and how it divides a year's claims between the customer and the insurer.
+import ./money { Amount, Money, Percent, percent_of }
+
+pub data Policy {
+  name: Text,
+  insurer: Text = "",
+  // For the whole year.
+  premium: Amount = 0,
+  covers: List<Text> = [],
+  claim_deductible: Amount = 0,
+  yearly_deductible: Amount = 0,
+  // The customer's share of what's left after the deductibles.
+  customer_percent: Percent = 0,
+  // The most that the insurer pays. None means that there's no limit.
+  claim_limit: Amount? = none,
+  yearly_limit: Amount? = none,
+}
+
+pub data Claim { coverage: Text, amount: Amount, description: Text = "" }
+
+// Where each cent of one claim goes. The customer pays every part but `insurer`.
+pub data Split {
+  uncovered: Amount = 0,
+  claim_deductible: Amount = 0,
+  yearly_deductible: Amount = 0,
+  share: Amount = 0,
+  over_limit: Amount = 0,
+  insurer: Amount = 0,
+}
+
+pub fn Split.deductible(self) -> Money { @claim_deductible + @yearly_deductible }
+
+pub fn Split.customer(self) -> Money { @uncovered + @deductible() + @share + @over_limit }
+
+// What's left of a policy's yearly deductible and limit.
+data Balance { deductible: Amount, limit: Amount? }
+
+fn capped(amount: Amount, limit: Amount?) -> Amount {
+  if limit is some(most) { min(amount, most) } else { amount }
+}
+
+fn Policy.split_claim(self, loss: Claim, edit left: Balance) -> Split {
+  if not @covers.has(loss.coverage) { return Split { uncovered: loss.amount } }
+
+  claim_deductible = min(loss.amount, @claim_deductible)
+  yearly_deductible = min(loss.amount - claim_deductible, left.deductible)
+  shared_part = loss.amount - claim_deductible - yearly_deductible
+  share = percent_of(shared_part, @customer_percent)
+  owed = shared_part - share
+  insurer = capped(capped(owed, @claim_limit), left.limit)
+
+  left.deductible -= yearly_deductible
+  if left.limit is some(limit) { left.limit = limit - insurer }
+  Split { claim_deductible, yearly_deductible, share, over_limit: owed - insurer, insurer }
+}
+
+// The terms of a policy, for one claim. `deducted` is how much of the yearly deductible the year's
+// earlier claims have met, and `paid` is what the insurer paid on them. Both are in cents.
+spec fn follows_terms(policy: Policy, loss: Claim, split: Split, deducted: Int, paid: Int) -> Bool {
+  if not policy.covers.has(loss.coverage) { return split == Split { uncovered: loss.amount } }
+
+  after_first = loss.amount.units - split.claim_deductible.units
+  after_both = after_first - split.yearly_deductible.units
+  owed = after_both - split.share.units
+  claim_room = if policy.claim_limit is some(limit) { limit.units } else { owed }
+  year_room = if policy.yearly_limit is some(limit) { limit.units - paid } else { owed }
+
+  split.uncovered == 0
+    and split.claim_deductible == min(loss.amount, policy.claim_deductible)
+    and split.yearly_deductible.units == min(after_first, policy.yearly_deductible.units - deducted)
+    and split.share.units == (after_both * policy.customer_percent.units + 5_000) / 10_000
+    and split.insurer.units == min(owed, min(claim_room, year_room))
+    and split.over_limit.units == owed - split.insurer.units
+}
+
+spec fn deducted(splits: [Split]) -> Int { splits.sum(split => split.yearly_deductible.units) }
+spec fn paid_out(splits: [Split]) -> Int { splits.sum(split => split.insurer.units) }
+
+// Settles one year's claims in order, and returns a split for each.
+pub fn Policy.settle(self, claims: [Claim]) -> List<Split> {
+  claim result.size == claims.size
+  claim every i in 0..claims.size {
+    follows_terms(self, claims[i], result[i], deducted(result[..i]), paid_out(result[..i]))
+  }
+
+  // No cent is lost or paid twice.
+  claim every i in 0..claims.size { result[i].customer() + result[i].insurer == claims[i].amount }
+
+  // Nobody pays the yearly deductible twice, or is paid past the yearly limit.
+  claim deducted(result) <= @yearly_deductible.units
+  claim if @yearly_limit is some(limit) { paid_out(result) <= limit.units }
+
+  var left = Balance { deductible: @yearly_deductible, limit: @yearly_limit }
+  var splits = List<Split>()
+  for at, loss in claims {
+    invariant splits.size == at
+    invariant left.deductible.units == @yearly_deductible.units - deducted(splits)
+    invariant match @yearly_limit {
+      some(limit) => left.limit is some(room) and room.units == limit.units - paid_out(splits)
+      none => left.limit is none
+    }
+
+    invariant every i in 0..at {
+      follows_terms(self, claims[i], splits[i], deducted(splits[..i]), paid_out(splits[..i]))
+    }
+
+    splits.push(@split_claim(loss, edit left))
+  }
+
+  splits
+}
+
+// All that the customer pays in a year with these claims.
+pub fn Policy.yearly_cost(self, claims: [Claim]) -> Money {
+  claim result.units
+    == @premium.units + claims.sum(loss => loss.amount.units) - paid_out(@settle(claims))
+
+  @premium + @settle(claims).sum(split => split.customer())
+}
