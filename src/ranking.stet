@@ -1,0 +1,75 @@
+// Which policies are listed, and in what order.
+import ./money { Money }
+import ./policy { Claim, Policy }
+
+// `policy` is a position in the list of all policies.
+pub data Offer { policy: Size, total: Money }
+pub data Standing { policy: Size, total: Money, rank: Size }
+
+// Prices each policy that has all of the required coverages.
+pub fn offers(policies: [Policy], required: [Text], claims: [Claim]) -> List<Offer> {
+  claim every offer in result {
+    offer.policy < policies.size and offer.total == policies[offer.policy].yearly_cost(claims)
+  }
+
+  claim every i in 0..policies.size {
+    result.count(offer => offer.policy == i)
+      == if required.all(coverage => policies[i].covers.has(coverage)) { 1 } else { 0 }
+  }
+
+  var found = List<Offer>()
+  for at, candidate in policies {
+    invariant every offer in found {
+      offer.policy < at and offer.total == policies[offer.policy].yearly_cost(claims)
+    }
+
+    invariant every i in 0..at {
+      found.count(offer => offer.policy == i)
+        == if required.all(coverage => policies[i].covers.has(coverage)) { 1 } else { 0 }
+    }
+
+    if required.all(coverage => candidate.covers.has(coverage)) {
+      found.push(Offer { policy: at, total: candidate.yearly_cost(claims) })
+    }
+  }
+
+  found
+}
+
+// Puts the cheapest first. Equal totals share a rank and keep their order, as in 1, 2, 2, 4.
+pub fn rank(unranked: [Offer]) -> List<Standing> {
+  claim is_permutation(result.map(row => Offer { policy: row.policy, total: row.total }), unranked)
+  claim every row in result {
+    row.rank == 1 + unranked.count(other => other.total < row.total)
+  }
+
+  claim every i in 1..result.size { result[i - 1].total <= result[i].total }
+
+  // No policy ranks below a dearer one, or apart from one that costs the same.
+  claim every a in result {
+    every b in result { (a.rank < b.rank) == (a.total < b.total) }
+  }
+
+  sorted = unranked.sorted_by(offer => offer.total)
+  prove every offer in sorted {
+    cheaper_count(sorted, offer.total) == unranked.count(other => other.total < offer.total)
+  }
+
+  sorted.map(offer => Standing {
+    policy: offer.policy,
+    total: offer.total,
+    rank: 1 + cheaper_count(sorted, offer.total),
+  })
+}
+
+fn cheaper_count(sorted: [Offer], total: Money) -> Size {
+  claim if every i in 0..sorted.size {
+    every j in i..sorted.size { sorted[i].total <= sorted[j].total }
+  } {
+    result == sorted.count(other => other.total < total)
+  }
+
+  end = sorted.partition_point(other => other.total < total)
+  proof count_join(sorted[..end], sorted[end..], other => other.total < total)
+  end
+}
