@@ -1,0 +1,120 @@
+// The policies and the sample years, as read from their two files.
+import unicode
+import ./money { Money, max_amount }
+import ./policy { Claim, Policy }
+import ./sheet { Mistake, Row }
+
+pub data Year { name: Text, claims: List<Claim> = [] }
+
+// `coverages` has each one that some policy covers, in the order that they first appear.
+pub data Catalog { policies: List<Policy>, coverages: List<Text>, years: List<Year> }
+  where policies.size > 0 and years.size > 0
+
+const policy_columns: [Str] = [
+  "policy", "insurer", "premium", "covers", "claim_deductible", "yearly_deductible",
+  "customer_percent", "claim_limit", "yearly_limit",
+]
+
+const claim_columns: [Str] = ["year", "description", "coverage", "amount"]
+
+pub data BadPolicies { mistake: Mistake }
+pub data BadClaims { mistake: Mistake }
+
+pub fn Catalog.read(policies_csv: Str, claims_csv: Str) -> Catalog {
+  var spellings = Spellings {}
+  policies = read_policies(policies_csv, edit spellings) catch mistake {
+    fail BadPolicies { mistake }
+  }
+
+  coverages = spellings.by_key.values()
+  years = read_years(claims_csv, edit spellings) catch mistake { fail BadClaims { mistake } }
+  Catalog { policies, coverages, years }
+}
+
+// Gives each coverage the spelling that it first had, so that the rest of the program can use `==`.
+type Spellings { by_key: Map<Text, Text> = Map() }
+
+fn Spellings.first(edit self, name: Str) -> Text {
+  @by_key.get_or_insert(unicode.name_key(name), "{unicode.trim(name)}")
+}
+
+fn read_policies(text: Str, edit spellings: Spellings) -> List<Policy> {
+  var policies = List<Policy>(), seen = Set<(Text, Text)>()
+  for row in sheet.rows(text, policy_columns) {
+    found = read_policy(row, edit spellings)
+    if not seen.add((unicode.name_key(found.name), unicode.name_key(found.insurer))) {
+      fail row.mistake("this insurer already has a policy named {found.name}")
+    }
+
+    policies.push(found)
+  }
+
+  if policies.is_empty() { fail Mistake { line: 1, message: "there are no policies" } }
+  policies
+}
+
+fn read_policy(row: Row, edit spellings: Spellings) -> Policy {
+  var covers = List<Text>()
+  for name in row.text("covers").split(';') {
+    if name.has(',') {
+      fail row.mistake("covers needs a semicolon between coverages, not a comma")
+    }
+
+    if not unicode.trim(name).is_empty() { covers.push_unique(spellings.first(name)) }
+  }
+
+  if covers.is_empty() { fail row.mistake("covers is blank") }
+
+  Policy {
+    name: row.filled_text("policy"),
+    insurer: row.text("insurer"),
+    premium: row.amount("premium"),
+    covers,
+    claim_deductible: row.optional_amount("claim_deductible") else 0,
+    yearly_deductible: row.optional_amount("yearly_deductible") else 0,
+    customer_percent: row.percent("customer_percent"),
+    claim_limit: row.optional_amount("claim_limit"),
+    yearly_limit: row.optional_amount("yearly_limit"),
+  }
+}
+
+fn read_years(text: Str, edit spellings: Spellings) -> List<Year> {
+  var years = Map<Text, Year>(), totals = Map<Text, Money>()
+  for row in sheet.rows(text, claim_columns) {
+    name = row.filled_text("year")
+    key = unicode.name_key(name)
+    edit year = years.get_or_insert(key, Year { name })
+    loss = read_claim(row, edit spellings) else continue
+
+    // This keeps every total that's worked out from the year far from overflowing.
+    edit total = totals.get_or_insert(key, 0)
+    total += loss.amount
+    if total > max_amount {
+      fail row.mistake("this year's claims add up to over {max_amount.text().with_commas()}")
+    }
+
+    year.claims.push(loss)
+  }
+
+  if years.is_empty() {
+    fail Mistake { line: 1, message: "there are no sample years" }
+  }
+
+  years.values()
+}
+
+// Returns none for a row that only names a year, which is how a year without claims is written.
+fn read_claim(row: Row, edit spellings: Spellings) -> Claim? {
+  if claim_columns.all(column => column == "year" or row.text(column).is_empty()) { return none }
+
+  coverage = spellings.first(row.filled_text("coverage"))
+  if coverage.has(';') { fail row.mistake("a claim has only one coverage") }
+
+  description = if row.text("description").is_empty() {
+    coverage[..]
+  } else {
+    row.text("description")
+  }
+
+  Claim { coverage, amount: row.amount("amount"), description }
+}

@@ -1,0 +1,86 @@
+const one_policy = "Basic,Acme,100,fire,,,,,"
+const one_claim = "Bad,Shed,fire,50"
+
+fn read_rows(policies: Str, claims: Str) -> Catalog {
+  Catalog.read("{policy_columns.join(",")}\n{policies}", "{claim_columns.join(",")}\n{claims}")
+}
+
+fn mistake_in(policies: Str, claims: Str) -> Text {
+  _ = read_rows(policies, claims) catch e {
+    return match e {
+      BadPolicies(bad) => "policies {bad.mistake.line}: {bad.mistake.message}"
+      BadClaims(bad) => "claims {bad.mistake.line}: {bad.mistake.message}"
+    }
+  }
+
+  "none"
+}
+
+test "each column goes to its own term" {
+  expect read_rows("Full,Acme,1.50,fire; theft,2,3,4,5,6", one_claim).policies == [
+    Policy {
+      name: "Full",
+      insurer: "Acme",
+      premium: 1.50,
+      covers: ["fire", "theft"],
+      claim_deductible: 2,
+      yearly_deductible: 3,
+      customer_percent: 4,
+      claim_limit: 5,
+      yearly_limit: 6,
+    },
+  ]
+}
+
+test "blank terms mean no deductible, no share and no limit" {
+  expect read_rows(one_policy, one_claim).policies
+    == [Policy { name: "Basic", insurer: "Acme", premium: 100, covers: ["fire"] }]
+}
+
+test "a year gathers its claims in the file's order, and may have none" {
+  years = read_rows(one_policy, "B,,fire,3\nQuiet,,,\nA,,fire,2\nb,Shed,fire,1").years
+  expect years.map(year => year.name) == ["B", "Quiet", "A"]
+  expect years[1].claims.is_empty()
+  expect years[0].claims == [
+    Claim { coverage: "fire", amount: 3, description: "fire" },
+    Claim { coverage: "fire", amount: 1, description: "Shed" },
+  ]
+}
+
+test "a coverage matches whatever its case" {
+  found = read_rows("A,,1,Dégât;dégât;,,,,,\nB,,1,fire; DÉGÂT,,,,,", "Y,,dégât,50\nY,,flood,7")
+  expect found.coverages == ["Dégât", "fire"]
+  expect found.policies.map(offer => offer.yearly_cost(found.years[0].claims)) == [8, 8]
+}
+
+test "a mistake in a policy is reported with its line" {
+  (rows, expected) = each(
+    ("", "1: there are no policies"),
+    (",Acme,1,fire,,,,,", "2: policy is blank"),
+    ("A,Acme,,fire,,,,,", "2: premium is blank"),
+    ("A,Acme,1,;,,,,,", "2: covers is blank"),
+    (`A,Acme,1,"fire,theft",,,,,`, "2: covers needs a semicolon between coverages, not a comma"),
+    (
+      "A,X,1,fire,,,,,\nA,Y,1,fire,,,,,\na,x,2,fire,,,,,",
+      "4: this insurer already has a policy named a",
+    ),
+  )
+
+  expect mistake_in(rows, one_claim) == "policies {expected}"
+}
+
+test "a mistake in a claim is reported with its line" {
+  (rows, expected) = each(
+    ("", "1: there are no sample years"),
+    (",Shed,fire,5", "2: year is blank"),
+    ("Y,Shed,,", "2: coverage is blank"),
+    ("Y,,fire,", "2: amount is blank"),
+    ("Y,,fire;theft,5", "2: a claim has only one coverage"),
+    (
+      "Y,,fire,1000000000000\nZ,,fire,1\nY,,fire,0.01",
+      "4: this year's claims add up to over 1,000,000,000,000.00",
+    ),
+  )
+
+  expect mistake_in(one_policy, rows) == "claims {expected}"
+}

@@ -1,0 +1,43 @@
+fn row_with(cell: Str) -> Row { Row { line: 2, cells: Map.of_pairs([("x", "{cell}")]) } }
+
+test "a spreadsheet's export is read as it comes" {
+  found = rows("\u{feff}Notes, NAME \r\n\"a\r\nb\",\" Smith, Jones \"\r\n,\r\nc,Lee\r\n", ["name"])
+  expect found.map(row => row.text("name")) == ["Smith, Jones", "Lee"]
+  expect found.map(row => row.line) == [2, 5]
+}
+
+test "a missing column, a repeated one and a ragged row are mistakes" {
+  expect rows("nmae\n", ["name"]) fails Mistake { line: 1, message: "there's no column named name" }
+  expect rows("", ["name"]) fails Mistake { line: 1, .. }
+  expect rows("name,Name\n", ["name"]) fails Mistake { line: 1, .. }
+  expect rows("name,cost\na,1\nb,1,200\n", ["name"]) fails Mistake { line: 3, .. }
+}
+
+test "every amount reads back" (amount: Amount) {
+  expect row_with(amount.text()).amount("x") == amount
+}
+
+test "an amount that could be misread is refused" {
+  cell = each("", "-1", "+1", "1.500", "1.005", "1,200", "1e3", "$5", "1.", ".5", "1.2.3", "none")
+  expect row_with(cell).amount("x") fails Mistake { line: 2, .. }
+}
+
+test "an amount can be a trillion, and no more" {
+  expect row_with("1000000000000").amount("x") == max_amount
+  expect row_with(each("1000000000000.01", "99999999999999999999999")).amount("x") fails Mistake {
+    line: 2,
+    message: "x is over 1,000,000,000,000.00",
+  }
+}
+
+test "a blank cell differs from a zero" {
+  expect row_with("").optional_amount("x") is none
+  expect row_with("0").optional_amount("x") == some(0)
+}
+
+test "a percentage is from 0 to 100" {
+  expect row_with("").percent("x") == 0
+  expect row_with("12.5%").percent("x") == 12.5
+  expect row_with("100").percent("x") == 100
+  expect row_with(each("100.01", "-1", "%", "33.333")).percent("x") fails Mistake { line: 2, .. }
+}
