@@ -1,0 +1,32 @@
+// The ranking for one choice of coverages and sample year. A new choice makes a new Listing.
+import ./catalog { Catalog, Year }
+import ./policy { Policy }
+import ./ranking { Standing, offers, rank }
+
+pub type Listing {
+  pub readonly catalog: Frozen<Catalog>,
+  pub readonly required: List<Text>,
+  pub readonly year_index: Size,
+  pub readonly rows: List<Standing>,
+}
+  claim @year_index < @catalog.years.size
+  claim @rows == rank(offers(@catalog.policies, @required, @catalog.years[@year_index].claims))
+
+pub fn Listing.new(
+  take source: Frozen<Catalog>,
+  take required: List<Text>,
+  year_index: Size,
+) -> Listing {
+  require year_index < source.years.size
+
+  rows = rank(offers(source.policies, required, source.years[year_index].claims))
+  Listing { catalog: source, required, year_index, rows }
+}
+
+pub fn Listing.year(self) -> read Year { @catalog.years[@year_index] }
+
+pub fn Listing.policy_at(self, row: Size) -> read Policy { @catalog.policies[@rows[row].policy] }
+
+pub fn Listing.is_tied(self, row: Size) -> Bool {
+  [row - 1, row + 1].any(near => @rows.get(near) is some(other) and other.rank == @rows[row].rank)
+}

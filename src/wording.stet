@@ -1,0 +1,49 @@
+// How amounts and terms are put into words, and the styles that the screens share.
+import extra/tui { Style }
+import ./money { Amount, Money }
+import ./policy { Policy }
+
+pub const strong = Style { bold: true }
+pub const muted = Style { dim: true }
+pub const winning = Style { color: :green }
+
+pub fn cash(amount: Money) -> Text { amount.text().with_commas() }
+
+// A difference, with its sign.
+pub fn signed(amount: Money) -> Text {
+  if amount > 0 { "+{cash(amount)}" } else { cash(amount) }
+}
+
+pub fn full_name(offer: Policy) -> Text {
+  if offer.insurer.is_empty() { offer.name } else { "{offer.name} ({offer.insurer})" }
+}
+
+pub fn terms(offer: Policy) -> Text {
+  deductible = per_period(unless_zero(offer.claim_deductible), unless_zero(offer.yearly_deductible))
+  limit = per_period(offer.claim_limit, offer.yearly_limit)
+  percent = offer.customer_percent.text().without_trailing_zeros()
+  "Deductible: {deductible} · Customer's share: {percent}% · Limit: {limit}"
+}
+
+fn unless_zero(amount: Amount) -> Amount? {
+  if amount == 0 { none } else { amount }
+}
+
+fn per_period(per_claim: Amount?, per_year: Amount?) -> Text {
+  match (per_claim, per_year) {
+    (some(first), some(second)) => "{cash(first)} a claim and {cash(second)} a year"
+    (some(amount), none) => "{cash(amount)} a claim"
+    (none, some(amount)) => "{cash(amount)} a year"
+    (none, none) => "none"
+  }
+}
+
+expect terms(Policy { name: "A" }) == "Deductible: none · Customer's share: 0% · Limit: none"
+
+expect terms(Policy {
+  name: "A",
+  claim_deductible: 1,
+  yearly_deductible: 2000,
+  customer_percent: 12.5,
+  claim_limit: 0,
+}) == "Deductible: 1.00 a claim and 2,000.00 a year · Customer's share: 12.5% · Limit: 0.00 a claim"
