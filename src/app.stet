@@ -2,13 +2,34 @@
 import ./catalog { Catalog }
 import ./listing { Listing }
 
+// Each case holds the row that its cursor is on.
+pub type Picker = year(Size) | coverage(Size)
+
 pub data App {
   // The state is copied for each key, so anything large is frozen.
   listing: Frozen<Listing>,
   // A row of the listing, or 0 if that's empty.
   selected: Size = 0,
+  picker: Picker? = none,
 }
 
 pub fn App.new(take source: Catalog) -> App {
   App { listing: Frozen.of(Listing.new(Frozen.of(source), [], 0)) }
+}
+
+pub fn App.choose_year(edit self, year_index: Size) {
+  @relist(Listing.new(@listing.catalog, @listing.required, year_index))
+}
+
+pub fn App.toggle_coverage(edit self, coverage: Text) {
+  var required = @listing.required
+  if required.find(coverage) is some(at) { required.remove(at) } else { required.push(coverage) }
+  @relist(Listing.new(@listing.catalog, required, @listing.year_index))
+}
+
+// The selection stays on its policy wherever that moves, or goes to the top if it's filtered out.
+fn App.relist(edit self, take next: Listing) {
+  followed = @listing.rows.get(@selected)?.policy
+  @selected = next.rows.find_where(row => some(row.policy) == followed) else 0
+  @listing = Frozen.of(next)
 }

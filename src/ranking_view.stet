@@ -19,23 +19,27 @@ pub fn show(edit state: App) {
   listed = state.listing
   title = "{listed.rows.size} of {listed.catalog.policies.size.with_noun("policy", "policies")}"
   ui.panel(title, height: :fill, padding: (1, 0), () => {
-    columns = Column.all.map(c => ui.TableColumn { title: c.title, width: c.width, align: c.align })
-    state.selected = ui.table_list(
-      "ranking",
-      columns,
-      listed.rows.size,
-      state.selected,
-      (row, at) => {
-        column = Column.all[at]
-        style = if listed.rows[row].rank == 1 { wording.winning } else { Style {} }
-        ui.label(cell(listed, row, column), style: style, align: column.align)
-      },
-    )
+    if listed.rows.is_empty() {
+      return ui.text("No policy covers all of those. Press f to change the filter.")
+    }
 
+    state.selected = ranking_table(listed, state.selected)
     offer = listed.policy_at(state.selected)
     ui.separator()
     ui.label("{wording.full_name(offer)} covers {offer.covers.join(", ")}")
     ui.text(wording.terms(offer), style: wording.muted)
+  })
+
+  if ui.is_pressed(:char('f'), help: "filter") { state.picker = :coverage(0) }
+  if ui.is_pressed(:char('y'), help: "year") { state.picker = :year(listed.year_index) }
+}
+
+fn ranking_table(listed: Listing, selected: Size) -> Size {
+  columns = Column.all.map(c => ui.TableColumn { title: c.title, width: c.width, align: c.align })
+  ui.table_list("ranking", columns, listed.rows.size, selected, (row, at) => {
+    column = Column.all[at]
+    style = if listed.rows[row].rank == 1 { wording.winning } else { Style {} }
+    ui.label(cell(listed, row, column), style: style, align: column.align)
   })
 }
 

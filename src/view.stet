@@ -2,21 +2,19 @@
 import extra/term_ui as ui
 import ./app { App }
 import ./listing { Listing }
+import ./pickers
 import ./ranking_view
-import ./wording { cash }
+import ./wording
 
 pub fn show(edit state: App) {
   heading(state.listing)
   ranking_view.show(edit state)
   if ui.is_pressed(:char('q'), help: "quit") { ui.quit() }
   ui.key_help()
+  pickers.show(edit state)
 }
 
 fn heading(listed: Listing) {
-  claims = listed.year().claims
-  losses = cash(claims.sum(loss => loss.amount))
-  ui.label(
-    " {listed.year().name}: {claims.size.with_noun("claim", "claims")}, {losses} in losses",
-    style: wording.strong,
-  )
+  ui.label(" {listed.year().name}: {wording.losses(listed.year())}", style: wording.strong)
+  if not listed.required.is_empty() { ui.label(" Must cover: {listed.required.join(", ")}") }
 }

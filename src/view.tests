@@ -1,15 +1,28 @@
 // A Session runs the view with no terminal.
 import extra/tui { Frame }
+import ./catalog { Catalog }
 import ./samples
 
 const down = "\x1b[B"
+const end = "\x1b[F"
+const escape = "\x1b"
 
 fn render(edit session: ui.Session, edit state: App) -> Frame {
   session.render((edit provider) => with ui.View = edit provider { show(edit state) })
 }
 
-fn frame_after(keys: Str) -> Frame {
-  var state = App.new(samples.pet_insurance()), session = ui.Session.new((80, 24))
+// Makes a catalog from rows that have no headings.
+fn catalog_of(policies: Str, claims: Str) -> Catalog {
+  Catalog.read(
+    "{samples.policies_csv.lines()[0]}\n{policies}",
+    "{samples.claims_csv.lines()[0]}\n{claims}",
+  ) catch _ {
+    panic("the test's rows are valid")
+  }
+}
+
+fn frame_after(take source: Catalog, keys: Str) -> Frame {
+  var state = App.new(source), session = ui.Session.new((80, 24))
   session.send_keys(keys, uses_alt: false)
   render(edit session, edit state)
 }
@@ -19,9 +32,13 @@ fn squeezed(text: Str) -> Text {
   text.lines().map(line => line.replace("│", " ").words().list().join(" ")).join("\n")
 }
 
-fn screen_after(keys: Str) -> Text { squeezed(frame_after(keys).text()) }
+fn screen_of(take source: Catalog, keys: Str) -> Text { squeezed(frame_after(source, keys).text()) }
 
-fn selection_after(keys: Str) -> Text { squeezed(ui.highlighted_text(frame_after(keys))) }
+fn screen_after(keys: Str) -> Text { screen_of(samples.pet_insurance(), keys) }
+
+fn selection_after(keys: Str) -> Text {
+  squeezed(ui.highlighted_text(frame_after(samples.pet_insurance(), keys)))
+}
 
 test "the policies are ranked by their cost in the first year" {
   expect screen_after("").contains("Typical year: 4 claims, 1,055.75 in losses")
@@ -45,4 +62,43 @@ test "the selected policy's terms are shown" {
     Accident Only (Burrow) covers accident
     Deductible: 100.00 a claim · Customer's share: 0% · Limit: 2,500.00 a claim
     """)
+}
+
+test "another year ranks the policies again, and the selection follows its policy" {
+  expect screen_after("y{down}\r").contains("One big accident: 2 claims, 5,060.00 in losses")
+  expect screen_after("y{down}\r").contains("1 Premier Tailwind 960.00 0.00 960.00 cheapest")
+  expect selection_after("y{down}\r") == "8 Everyday Northpaw 420.00 3,060.00 3,480.00 +2,520.00"
+}
+
+test "Escape leaves the year as it was" {
+  expect screen_after("y{down}{escape}") == screen_after("")
+}
+
+test "equal totals are shown with a shared rank" {
+  expect screen_after("y{end}\r").contains("""
+    4 Per Visit Fetchwell 348.00 0.00 348.00 +252.00
+    =5 Everyday Northpaw 420.00 0.00 420.00 +324.00
+    =5 Classic Tailwind 420.00 0.00 420.00 +324.00
+    7 Per Visit Plus Fetchwell 540.00 0.00 540.00 +444.00
+    """)
+}
+
+test "a filter ranks only the policies that have every ticked coverage" {
+  screen = screen_after("f{down}{down} {down} \r")
+  expect screen.contains("Must cover: dental, wellness") and screen.contains("3 of 9 policies")
+  expect screen.contains("""
+    1 Everyday Northpaw 420.00 211.15 631.15 cheapest
+    2 Complete Burrow 648.00 240.58 888.58 +257.43
+    3 Premier Tailwind 960.00 0.00 960.00 +328.85
+    """)
+}
+
+test "unticking a coverage brings its policies back" {
+  expect screen_after("f{end} \rf{end} \r") == screen_after("")
+}
+
+test "a filter that nothing meets says so, and can be undone" {
+  source = catalog_of("A,,1,fire,,,,,\nB,,2,flood,,,,,", "Quiet,,,")
+  expect screen_of(source, "f {down} \r").contains("No policy covers all of those.")
+  expect screen_of(source, "f {down} \rf \r").contains("1 B 2.00 0.00 2.00 cheapest")
 }

@@ -1,5 +1,6 @@
 // How amounts and terms are put into words, and the styles that the screens share.
 import extra/tui { Style }
+import ./catalog { Year }
 import ./money { Amount, Money }
 import ./policy { Policy }
 
@@ -16,6 +17,13 @@ pub fn signed(amount: Money) -> Text {
 
 pub fn full_name(offer: Policy) -> Text {
   if offer.insurer.is_empty() { offer.name } else { "{offer.name} ({offer.insurer})" }
+}
+
+pub fn losses(year: Year) -> Text {
+  if year.claims.is_empty() { return "no losses" }
+
+  total = year.claims.sum(loss => loss.amount)
+  "{year.claims.size.with_noun("claim", "claims")}, {cash(total)} in losses"
 }
 
 pub fn terms(offer: Policy) -> Text {
