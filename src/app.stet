@@ -2,6 +2,9 @@
 import ./catalog { Catalog }
 import ./listing { Listing }
 
+// Every screen but the ranking is about the selected policy.
+pub type Screen = ranking | policy
+
 // Each case holds the row that its cursor is on.
 pub type Picker = year(Size) | coverage(Size)
 
@@ -10,6 +13,9 @@ pub data App {
   listing: Frozen<Listing>,
   // A row of the listing, or 0 if that's empty.
   selected: Size = 0,
+  // One of the year's claims, or 0 if it has none.
+  selected_claim: Size = 0,
+  screen: Screen = :ranking,
   picker: Picker? = none,
 }
 
@@ -17,8 +23,13 @@ pub fn App.new(take source: Catalog) -> App {
   App { listing: Frozen.of(Listing.new(Frozen.of(source), [], 0)) }
 }
 
+pub fn App.open_policy(edit self) {
+  if not @listing.rows.is_empty() { @screen = :policy }
+}
+
 pub fn App.choose_year(edit self, year_index: Size) {
   @relist(Listing.new(@listing.catalog, @listing.required, year_index))
+  @selected_claim = 0
 }
 
 pub fn App.toggle_coverage(edit self, coverage: Text) {

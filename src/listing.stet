@@ -30,3 +30,8 @@ pub fn Listing.policy_at(self, row: Size) -> read Policy { @catalog.policies[@ro
 pub fn Listing.is_tied(self, row: Size) -> Bool {
   [row - 1, row + 1].any(near => @rows.get(near) is some(other) and other.rank == @rows[row].rank)
 }
+
+// Returns the row of the cheapest other policy, or none if no other is listed.
+pub fn Listing.best_rival(self, row: Size) -> Size? {
+  if @rows.size < 2 { none } else if row == 0 { 1 } else { 0 }
+}

@@ -117,3 +117,27 @@ pub fn Policy.yearly_cost(self, claims: [Claim]) -> Money {
 
   @premium + @settle(claims).sum(split => split.customer())
 }
+
+// A yearly cost, by its causes.
+pub data Breakdown {
+  premium: Money,
+  deductible: Money,
+  share: Money,
+  over_limit: Money,
+  uncovered: Money,
+}
+
+pub fn Breakdown.total(self) -> Money { @premium + @deductible + @share + @over_limit + @uncovered }
+
+pub fn Policy.breakdown(self, claims: [Claim]) -> Breakdown {
+  claim result.total() == @yearly_cost(claims)
+
+  splits = @settle(claims)
+  Breakdown {
+    premium: @premium,
+    deductible: splits.sum(split => split.deductible()),
+    share: splits.sum(split => split.share),
+    over_limit: splits.sum(split => split.over_limit),
+    uncovered: splits.sum(split => split.uncovered),
+  }
+}

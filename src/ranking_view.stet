@@ -30,6 +30,7 @@ pub fn show(edit state: App) {
     ui.text(wording.terms(offer), style: wording.muted)
   })
 
+  if ui.is_pressed(:enter, help: "open") { state.open_policy() }
   if ui.is_pressed(:char('f'), help: "filter") { state.picker = :coverage(0) }
   if ui.is_pressed(:char('y'), help: "year") { state.picker = :year(listed.year_index) }
 }

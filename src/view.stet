@@ -3,12 +3,17 @@ import extra/term_ui as ui
 import ./app { App }
 import ./listing { Listing }
 import ./pickers
+import ./policy_view
 import ./ranking_view
 import ./wording
 
 pub fn show(edit state: App) {
   heading(state.listing)
-  ranking_view.show(edit state)
+  match state.screen {
+    :ranking => ranking_view.show(edit state)
+    :policy => policy_view.show(edit state)
+  }
+
   if ui.is_pressed(:char('q'), help: "quit") { ui.quit() }
   ui.key_help()
   pickers.show(edit state)

@@ -102,3 +102,53 @@ test "a filter that nothing meets says so, and can be undone" {
   expect screen_of(source, "f {down} \r").contains("No policy covers all of those.")
   expect screen_of(source, "f {down} \rf \r").contains("1 B 2.00 0.00 2.00 cheapest")
 }
+
+// Classic is sixth in the first year.
+const open_classic = "{down.repeat(5)}\r"
+
+test "an open policy says why it ranks where it does" {
+  expect screen_after(open_classic).contains("Rank 6 of 9: 312.00 more than Everyday (Northpaw)")
+  expect screen_after(open_classic).contains("""
+    Premium Deductible Share Over limit Uncovered Total
+    Classic 420.00 250.00 133.15 0.00 140.00 943.15
+    Everyday 420.00 0.00 211.15 0.00 0.00 631.15
+    Difference 0.00 +250.00 -78.00 0.00 +140.00 +312.00
+    """)
+}
+
+test "the cheapest policy is compared with the next, and a tie is called one" {
+  expect screen_after("\r").contains("Rank 1 of 9: 200.60 less than Accident Only (Burrow)")
+  expect screen_of(catalog_of("A,,1,fire,,,,,\nB,,1,fire,,,,,", "Quiet,,,"), "{down}\r")
+    .contains("Rank 1 of 2: the same as A")
+}
+
+test "an open policy shows who pays what on each claim" {
+  expect screen_after(open_classic).contains("""
+    Claim Coverage Loss Insurer pays Customer pays
+    Checkup wellness 140.00 0.00 140.00
+    Ear infection illness 185.50 0.00 185.50
+    Cut paw accident 420.00 284.40 135.60
+    Upset stomach illness 310.25 248.20 62.05
+    """)
+}
+
+test "the selected claim is explained, with what carries on to the next" {
+  expect screen_after(open_classic).contains("Customer pays: 140.00 not covered")
+  expect screen_after("{open_classic}{down}")
+    .contains("Left for the year: 64.50 of the deductible, 10,000.00 of the limit")
+  expect screen_after("{open_classic}{down}{down}").contains("""
+    Customer pays: 64.50 deductible + 71.10 share
+    Left for the year: 0.00 of the deductible, 9,715.60 of the limit
+    """)
+}
+
+test "the year can be changed while a policy is open" {
+  screen = screen_after("\r{end}y{down}\r")
+  expect screen.contains("Rank 8 of 9")
+    and screen.contains("960.00 share + 1,840.00 over the limit")
+  expect screen_after("\ry{end}\r").contains("This year has no claims")
+}
+
+test "Escape goes back to the ranking, at the same policy" {
+  expect selection_after("{open_classic}{escape}").starts_with("6 Classic")
+}

@@ -7,6 +7,19 @@ import ./policy { Policy }
 pub const strong = Style { bold: true }
 pub const muted = Style { dim: true }
 pub const winning = Style { color: :green }
+pub const tied = Style { color: :yellow }
+pub const losing = Style { color: :red }
+
+// A gap is a policy's cost less its rival's.
+pub fn gap_style(gap: Money) -> Style {
+  if gap < 0 { winning } else if gap > 0 { losing } else { tied }
+}
+
+// The rival's name comes after this.
+pub fn compared(gap: Money) -> Text {
+  if gap == 0 { return "the same as" }
+  "{cash(gap.abs())} {if gap < 0 { "less" } else { "more" }} than"
+}
 
 pub fn cash(amount: Money) -> Text { amount.text().with_commas() }
 
