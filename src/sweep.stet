@@ -1,0 +1,104 @@
+// Varies the size of one claim, and finds where one policy beats the others that are listed.
+import ./listing { Listing }
+import ./money { Amount, Money }
+import ./policy { Claim }
+import ./scale { Position, Scale, step_count }
+
+// How one policy does at one size. Policies are named by their rows in the listing.
+pub data Point {
+  size: Amount,
+  total: Money,
+  rank: Size,
+  // The cheapest of the other policies.
+  rival: Size,
+  rival_total: Money,
+  // Every policy that has the lowest total.
+  cheapest: List<Size>,
+}
+
+// It's below 0 where the policy wins.
+pub fn Point.gap(self) -> Money { @total - @rival_total }
+
+fn resized(claims: [Claim], varied: Size, size: Amount) -> List<Claim> {
+  require varied < claims.size
+
+  claim result.size == claims.size
+  claim every i in 0..claims.size {
+    result[i] == if i == varied { Claim { ..claims[i], amount: size } } else { claims[i] }
+  }
+
+  var changed = copy claims
+  changed[varied].amount = size
+  changed
+}
+
+// What each listed policy costs if the year's claim at `varied` has this size.
+fn totals_at(listed: Listing, varied: Size, size: Amount) -> List<Money> {
+  claim result.size == listed.rows.size
+  claim every row in 0..listed.rows.size {
+    result[row] == listed.policy_at(row).yearly_cost(resized(listed.year().claims, varied, size))
+  }
+
+  claims = resized(listed.year().claims, varied, size)
+  List.filled_by(listed.rows.size, row => listed.policy_at(row).yearly_cost(claims))
+}
+
+fn compare(totals: [Money], own: Size, size: Amount) -> Point {
+  require own < totals.size and totals.size >= 2
+
+  claim result.size == size and result.total == totals[own]
+  claim result.rank == 1 + totals.count(total => total < totals[own])
+  claim result.rival != own
+    and result.rival < totals.size
+    and result.rival_total == totals[result.rival]
+  claim every row in 0..totals.size { row == own or result.rival_total <= totals[row] }
+  claim every row in 0..totals.size {
+    result.cheapest.has(row) == totals.all(other => totals[row] <= other)
+  }
+
+  // No insurer is told that it wins where another policy costs the same or less.
+  claim (result.total < result.rival_total)
+    == every row in 0..totals.size { row == own or totals[own] < totals[row] }
+
+  var rival: Size = if own == 0 { 1 } else { 0 }
+  for row, total in totals {
+    if row != own and total < totals[rival] { rival = row }
+  }
+
+  lowest = min(totals[own], totals[rival])
+  var cheapest = List<Size>()
+  for row, total in totals {
+    if total == lowest { cheapest.push(row) }
+  }
+
+  rank = 1 + totals.count(total => total < totals[own])
+  Point { size, total: totals[own], rank, rival, rival_total: totals[rival], cheapest }
+}
+
+// Returns a point for each size of the scale, for the policy in row `own`. The whole year is
+// settled again each time, since one claim changes what's left of a yearly deductible or limit.
+pub fn sweep(listed: Listing, own: Size, varied: Size, sizes: Scale) -> List<Point> {
+  claim result.size == step_count + 1
+  claim every at in 0..=step_count {
+    result[at] == compare(totals_at(listed, varied, sizes.size_at(at)), own, sizes.size_at(at))
+  }
+
+  List.filled_by(step_count + 1, at => {
+    size = sizes.size_at(at)
+    compare(totals_at(listed, varied, size), own, size)
+  })
+}
+
+// Neighboring points at which the same policies are the cheapest. `last` is included.
+pub data Span { first: Position, last: Position }
+
+pub fn spans(points: [Point]) -> List<Span> {
+  var found = List<Span>(), first = 0
+  for at, point in points {
+    if points.get(at + 1) is some(next) and next.cheapest == point.cheapest { continue }
+    found.push(Span { first, last: at })
+    first = at + 1
+  }
+
+  found
+}
