@@ -1,9 +1,10 @@
 // The state of the interface, and what the user can do to it.
 import ./catalog { Catalog }
+import ./chart { Chart }
 import ./listing { Listing }
 
 // Every screen but the ranking is about the selected policy.
-pub type Screen = ranking | policy
+pub type Screen = ranking | policy | chart(Chart)
 
 // Each case holds the row that its cursor is on.
 pub type Picker = year(Size) | coverage(Size)
@@ -25,6 +26,22 @@ pub fn App.new(take source: Catalog) -> App {
 
 pub fn App.open_policy(edit self) {
   if not @listing.rows.is_empty() { @screen = :policy }
+}
+
+// A chart needs a claim to vary, and another policy to beat.
+pub fn App.can_chart(self) -> Bool {
+  @listing.rows.size >= 2 and not @listing.year().claims.is_empty()
+}
+
+pub fn App.open_chart(edit self) {
+  if @can_chart() {
+    @screen = :chart(Chart.new(@listing, @selected, @selected_claim))
+  }
+}
+
+pub fn App.chart_next_claim(edit self) {
+  @selected_claim = (@selected_claim + 1) % @listing.year().claims.size
+  @open_chart()
 }
 
 pub fn App.choose_year(edit self, year_index: Size) {

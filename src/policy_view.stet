@@ -39,12 +39,14 @@ pub fn show(edit state: App) {
     ui.label(carried_over(offer, splits[..state.selected_claim + 1]))
   })
 
+  if state.can_chart() and ui.is_pressed(:enter, help: "vary this claim") { state.open_chart() }
   if ui.is_pressed(:char('y'), help: "year") { state.picker = :year(listed.year_index) }
   if ui.is_pressed(:escape, help: "back") { state.screen = :ranking }
 }
 
 fn verdict(listed: Listing, row: Size) -> Text {
-  rival = listed.best_rival(row) else return "The only policy listed"
+  rival = listed.best_rival(row)
+    else return "The only policy listed, so there's no rival to chart it against"
   gap = listed.rows[row].total - listed.rows[rival].total
   name = wording.full_name(listed.policy_at(rival))
   "Rank {listed.rows[row].rank} of {listed.rows.size}: {wording.compared(gap)} {name}"

@@ -1,6 +1,7 @@
 // What every screen has: a heading that says what's being compared, and a line of keys.
 import extra/term_ui as ui
 import ./app { App }
+import ./chart_view
 import ./listing { Listing }
 import ./pickers
 import ./policy_view
@@ -12,6 +13,7 @@ pub fn show(edit state: App) {
   match state.screen {
     :ranking => ranking_view.show(edit state)
     :policy => policy_view.show(edit state)
+    :chart(_) => chart_view.show(edit state)
   }
 
   if ui.is_pressed(:char('q'), help: "quit") { ui.quit() }

@@ -4,6 +4,8 @@ import ./catalog { Catalog }
 import ./samples
 
 const down = "\x1b[B"
+const left = "\x1b[D"
+const right = "\x1b[C"
 const end = "\x1b[F"
 const escape = "\x1b"
 
@@ -151,4 +153,73 @@ test "the year can be changed while a policy is open" {
 
 test "Escape goes back to the ranking, at the same policy" {
   expect selection_after("{open_classic}{escape}").starts_with("6 Classic")
+}
+
+// Lean costs 100 and the loss, up to 600. Capped costs 300, and whatever is over 2,000.
+fn two_rivals() -> Catalog {
+  catalog_of("Lean,,100,fire,,500,,,\nCapped,,300,fire,,,,,2000", "Y,Shed,fire,1500")
+}
+
+test "the chart says which policy is the cheapest at which sizes" {
+  screen = screen_of(two_rivals(), "\r\r")
+  expect screen.contains("When Capped wins")
+  expect screen.contains("""
+    Wins at 20 of these 51 sizes, and ties at 2
+    Steps of 100.00 in Shed (fire, 1,500.00 in the sample)
+    """)
+  expect screen.contains("At 1,500.00: costs 300.00, rank 1, 300.00 less than Lean")
+  expect screen.contains("""
+    From To Cheapest
+    0.00 100.00 Lean
+    200.00 200.00 Tie of 2: Capped, Lean
+    300.00 2,200.00 Capped
+    2,300.00 2,300.00 Tie of 2: Capped, Lean
+    2,400.00 5,000.00 Lean
+    """)
+}
+
+test "a policy that never wins is told where it comes closest" {
+  source = catalog_of("Free,,0,fire,,200,,,\nDear,,900,fire,,,,,", "Y,Shed,fire,1500")
+  expect screen_of(source, "{down}\r\r")
+    .contains("Wins at none of these sizes. It's closest at 200.00, 700.00 behind.")
+}
+
+test "the cursor moves by a step, or to the next change of winner" {
+  (keys, expected) = each(
+    (right, "At 1,600.00: costs 300.00, rank 1, 300.00 less than Lean"),
+    (down, "At 2,300.00: costs 600.00, rank 1, the same as Lean"),
+    ("{down}{right}", "At 2,400.00: costs 700.00, rank 2, 100.00 more than Lean"),
+    (left.repeat(20), "At 0.00: costs 300.00, rank 2, 200.00 more than Lean"),
+  )
+
+  expect screen_of(two_rivals(), "\r\r{keys}").contains(expected)
+}
+
+test "the sizes in view follow the cursor past the edge" {
+  expect screen_of(two_rivals(), "\r\r{right.repeat(36)}").contains("2,600.00 7,600.00 Lean")
+}
+
+test "zooming finds a crossing to the cent, and stops at either end" {
+  expect screen_of(two_rivals(), "\r\r{down}{"+".repeat(20)}").contains("""
+    2,299.75 2,299.99 Capped
+    2,300.00 2,300.00 Tie of 2: Capped, Lean
+    2,300.01 2,300.25 Lean
+    """)
+  expect screen_of(two_rivals(), "\r\r{"-".repeat(40)}{right.repeat(60)}")
+    .contains("At 1,000,000,000,000.00:")
+}
+
+test "the selected claim is the one that's varied, and c goes round them all" {
+  expect screen_after("\r{down}\r").contains("in Ear infection (illness, 185.50 in the sample)")
+  expect screen_after("\r{end}\rc").contains("in Checkup (wellness, 140.00 in the sample)")
+  expect selection_after("\r\rcc{escape}").starts_with("Cut paw")
+}
+
+test "a chart leaves the sample year as it was" {
+  expect screen_after("\r\r{right}-{escape}{escape}") == screen_after("")
+}
+
+test "there's no chart without a claim or a rival" {
+  expect screen_after("y{end}\r\r\r").contains("This year has no claims")
+  expect screen_of(catalog_of("A,,1,fire,,,,,", "Y,,fire,5"), "\r\r").contains("there's no rival")
 }

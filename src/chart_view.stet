@@ -1,0 +1,98 @@
+// The deeper screen: where one policy beats the others, as one claim grows.
+import extra/term_ui as ui
+import extra/tui { Style }
+import ./app { App }
+import ./chart { Chart }
+import ./sweep { Point, Span }
+import ./wording { cash }
+
+// A longer list scrolls.
+const max_span_rows = 5
+
+const span_columns = [
+  ui.TableColumn { title: "From", width: :fit, align: :right },
+  ui.TableColumn { title: "To", width: :fit, align: :right },
+  ui.TableColumn { title: " Cheapest" },
+]
+
+pub fn show(edit state: App) {
+  if edit state.screen is :chart(shown) { show_chart(edit shown) }
+  if ui.is_pressed(:char('c'), help: "next claim") { state.chart_next_claim() }
+  if ui.is_pressed(:escape, help: "back") { state.screen = :policy }
+}
+
+fn show_chart(edit shown: Chart) {
+  name = wording.full_name(shown.listing.policy_at(shown.own))
+  ui.panel("When {name} wins", height: :fill, padding: (1, 0), () => {
+    ui.label(summary(shown.points), style: wording.strong)
+    ui.label(caption(shown), style: wording.muted)
+    ui.spacer()
+    ui.text(readout(shown), style: wording.gap_style(shown.point().gap()))
+    ui.separator()
+    spans_table(edit shown)
+  })
+
+  if ui.is_pressed(:left, help: "smaller") { shown.move_by(-1) }
+  if ui.is_pressed(:right, help: "larger") { shown.move_by(1) }
+  if ui.is_pressed(:char('+'), help: "zoom in") or ui.is_pressed(:char('=')) { shown.widen(-1) }
+  if ui.is_pressed(:char('-'), help: "out") { shown.widen(1) }
+}
+
+fn caption(shown: Chart) -> Text {
+  loss = shown.listing.year().claims[shown.varied]
+  sample = "{loss.coverage}, {cash(loss.amount)} in the sample"
+  "Steps of {cash(shown.sizes.step)} in {loss.description} ({sample})"
+}
+
+fn summary(points: [Point]) -> Text {
+  wins = points.count(point => point.gap() < 0)
+  ties = points.count(point => point.gap() == 0)
+  if ties > 0 {
+    return "Wins at {wins} of these {points.size} sizes, and ties at {ties}"
+  }
+
+  if wins > 0 { return "Wins at {wins} of these {points.size} sizes" }
+
+  closest = points.min_by(point => point.gap()) else panic("a sweep has points")
+  "Wins at none of these sizes. It's closest at {cash(closest.size)}, {cash(closest.gap())} behind."
+}
+
+fn readout(shown: Chart) -> Text {
+  point = shown.point()
+  rival = wording.full_name(shown.listing.policy_at(point.rival))
+  outcome = "costs {cash(point.total)}, rank {point.rank}"
+  "At {cash(point.size)}: {outcome}, {wording.compared(point.gap())} {rival}"
+}
+
+// Lists who is cheapest where. The selected row is the one that the cursor is in.
+fn spans_table(edit shown: Chart) {
+  spans = sweep.spans(shown.points)
+  current = spans.find_where(span => span.last >= shown.cursor) else panic("spans cover every size")
+  height: ui.Length = :fixed(1 + min(spans.size, max_span_rows))
+  chosen = ui.table_list(
+    "spans",
+    span_columns,
+    spans.size,
+    current,
+    height: height,
+    (row, column) => { span_cell(shown, spans[row], column) },
+  )
+
+  if chosen != current { shown.cursor = spans[chosen].first }
+}
+
+fn span_cell(shown: Chart, span: Span, column: Size) {
+  first = shown.points[span.first]
+  style = if first.gap() <= 0 { wording.gap_style(first.gap()) } else { Style {} }
+  match column {
+    0 => ui.label(cash(first.size), style: style, align: :right)
+    1 => ui.label(" {cash(shown.points[span.last].size)}", style: style, align: :right)
+    else => {
+      names = first.cheapest.map(row => wording.full_name(shown.listing.policy_at(row)))
+      ui.label(
+        " {if names.size > 1 { "Tie of {names.size}: " } else { "" }}{names.join(", ")}",
+        style: style,
+      )
+    }
+  }
+}
