@@ -3,6 +3,7 @@ import extra/term_ui as ui
 import extra/tui { Style }
 import ./app { App }
 import ./chart { Chart }
+import ./plot
 import ./sweep { Point, Span }
 import ./wording { cash }
 
@@ -26,7 +27,7 @@ fn show_chart(edit shown: Chart) {
   ui.panel("When {name} wins", height: :fill, padding: (1, 0), () => {
     ui.label(summary(shown.points), style: wording.strong)
     ui.label(caption(shown), style: wording.muted)
-    ui.spacer()
+    ui.canvas((edit frame) => plot.draw(edit frame, shown.points, shown.cursor))
     ui.text(readout(shown), style: wording.gap_style(shown.point().gap()))
     ui.separator()
     spans_table(edit shown)
