@@ -7,7 +7,11 @@ import ./money { Money }
 import ./policy { Breakdown, Claim, Policy, Split }
 import ./wording { cash, signed }
 
-const cause_titles: [Str] = ["Premium", "Deductible", "Share", "Over limit", "Uncovered", "Total"]
+// With less room than this, the terms and the causes are left out so that the claims can be seen.
+const rows_for_everything = 19
+
+// This is as wide as the largest total.
+const max_name_width = 20
 
 table Column  | title: Str       | width: ui.Length | align: ui.Align {
   description | "Claim"          | :weighted(3)     | :left
@@ -20,24 +24,22 @@ table Column  | title: Str       | width: ui.Length | align: ui.Align {
 pub fn show(edit state: App) {
   listed = state.listing
   offer = listed.policy_at(state.selected)
-  claims = listed.year().claims
-  ui.panel(wording.full_name(offer), height: :fill, padding: (1, 0), () => {
-    ui.label(verdict(listed, state.selected), style: wording.strong)
-    ui.label("Covers {offer.covers.join(", ")}", style: wording.muted)
-    ui.text(wording.terms(offer), style: wording.muted)
-    ui.separator()
-    causes_table(listed, state.selected)
-    ui.separator()
-    if claims.is_empty() {
-      return ui.text("This year has no claims, so only the premium counts.")
-    }
+  ui.panel(
+    wording.full_name(offer),
+    height: :fill,
+    padding: (1, 0),
+    () => ui.with_size((_, rows) => {
+      ui.label(verdict(listed, state.selected), style: wording.strong)
+      if rows >= rows_for_everything {
+        ui.label("Covers {offer.covers.join(", ")}", style: wording.muted)
+        ui.text(wording.terms(offer), style: wording.muted)
+        causes_table(listed, state.selected)
+      }
 
-    splits = offer.settle(claims)
-    state.selected_claim = claims_table(claims, splits, state.selected_claim)
-    ui.separator()
-    ui.text("Customer pays: {customer_parts(splits[state.selected_claim])}")
-    ui.label(carried_over(offer, splits[..state.selected_claim + 1]))
-  })
+      ui.separator()
+      state.selected_claim = show_claims(offer, listed.year().claims, state.selected_claim)
+    }),
+  )
 
   if state.can_chart() and ui.is_pressed(:enter, help: "vary this claim") { state.open_chart() }
   if ui.is_pressed(:char('y'), help: "year") { state.picker = :year(listed.year_index) }
@@ -52,38 +54,72 @@ fn verdict(listed: Listing, row: Size) -> Text {
   "Rank {listed.rows[row].rank} of {listed.rows.size}: {wording.compared(gap)} {name}"
 }
 
-// In the order of `cause_titles`.
-fn causes(cost: Breakdown) -> List<Money> {
-  [cost.premium, cost.deductible, cost.share, cost.over_limit, cost.uncovered, cost.total()]
+table Cause  | title: Str {
+  premium    | "Premium"
+  deductible | "Deductibles"
+  share      | "Customer's share"
+  over_limit | "Over the limit"
+  uncovered  | "Not covered"
+  total      | "Yearly cost"
 }
 
-// Sets each cause of the policy's cost beside the same for its best rival.
+fn Cause.amount(self, cost: Breakdown) -> Money {
+  match self {
+    :premium => cost.premium
+    :deductible => cost.deductible
+    :share => cost.share
+    :over_limit => cost.over_limit
+    :uncovered => cost.uncovered
+    :total => cost.total()
+  }
+}
+
+// Sets the policy's cost beside its best rival's, leaving out any cause that costs neither
+// anything.
 fn causes_table(listed: Listing, row: Size) {
-  own = causes(listed.policy_at(row).breakdown(listed.year().claims))
-  rival = listed.best_rival(row)
-  theirs = rival.map(at => causes(listed.policy_at(at).breakdown(listed.year().claims)))
-  ui.row(gap: 2, () => {
-    ui.column(width: :fill, () => {
+  var compared: List<Size> = [row]
+  if listed.best_rival(row) is some(rival) { compared.push(rival) }
+  costs = compared.map(at => listed.policy_at(at).breakdown(listed.year().claims))
+  causes = Cause.all.filter(cause => cause is :total or costs.any(cost => cause.amount(cost) > 0))
+
+  ui.row(gap: 3, () => {
+    ui.column(width: :fit, () => {
       ui.label("")
-      ui.label(listed.policy_at(row).name)
-      if rival is some(at) {
-        ui.label(listed.policy_at(at).name)
-        ui.label("Difference")
-      }
+      for cause in causes { ui.label(cause.title) }
     })
 
-    for at, title in cause_titles {
+    for at, cost in costs {
+      ui.column(width: :at_most(max_name_width), () => {
+        ui.label(listed.policy_at(compared[at]).name, style: wording.strong, align: :right)
+        for cause in causes { ui.label(cash(cause.amount(cost)), align: :right) }
+      })
+    }
+
+    if costs is [own, theirs] {
       ui.column(width: :fit, () => {
-        ui.label(title, style: wording.strong, align: :right)
-        ui.label(cash(own[at]), align: :right)
-        if theirs is some(other) {
-          gap = own[at] - other[at]
-          ui.label(cash(other[at]), align: :right)
+        ui.label("Difference", style: wording.strong, align: :right)
+        for cause in causes {
+          gap = cause.amount(own) - cause.amount(theirs)
           ui.label(signed(gap), style: wording.gap_style(gap), align: :right)
         }
       })
     }
   })
+}
+
+// Returns the claim that's now selected.
+fn show_claims(offer: Policy, claims: [Claim], selected: Size) -> Size {
+  if claims.is_empty() {
+    ui.text("This year has no claims, so only the premium counts.")
+    return 0
+  }
+
+  splits = offer.settle(claims)
+  row = claims_table(claims, splits, selected)
+  ui.separator()
+  ui.text("Customer pays: {customer_parts(splits[row])}")
+  ui.label(carried_over(offer, splits[..row + 1]))
+  row
 }
 
 fn claims_table(claims: [Claim], splits: [Split], selected: Size) -> Size {

@@ -111,10 +111,12 @@ const open_classic = "{down.repeat(5)}\r"
 test "an open policy says why it ranks where it does" {
   expect screen_after(open_classic).contains("Rank 6 of 9: 312.00 more than Everyday (Northpaw)")
   expect screen_after(open_classic).contains("""
-    Premium Deductible Share Over limit Uncovered Total
-    Classic 420.00 250.00 133.15 0.00 140.00 943.15
-    Everyday 420.00 0.00 211.15 0.00 0.00 631.15
-    Difference 0.00 +250.00 -78.00 0.00 +140.00 +312.00
+    Classic Everyday Difference
+    Premium 420.00 420.00 0.00
+    Deductibles 250.00 0.00 +250.00
+    Customer's share 133.15 211.15 -78.00
+    Not covered 140.00 0.00 +140.00
+    Yearly cost 943.15 631.15 +312.00
     """)
 }
 
@@ -142,6 +144,20 @@ test "the selected claim is explained, with what carries on to the next" {
     Customer pays: 64.50 deductible + 71.10 share
     Left for the year: 0.00 of the deductible, 9,715.60 of the limit
     """)
+}
+
+test "losses in the millions are shown in full" {
+  source = catalog_of("Home,,9000,fire,,,10,,2000000\nAll,,50000,fire,,,,,", "Y,,fire,12000000")
+  expect screen_of(source, "{down}\r").contains("""
+    Over the limit 8,800,000.00 0.00 +8,800,000.00
+    Yearly cost 10,009,000.00 50,000.00 +9,959,000.00
+    """)
+}
+
+test "a small terminal still shows the claims" {
+  var state = App.new(samples.pet_insurance()), session = ui.Session.new((70, 14))
+  session.send_keys(open_classic)
+  expect squeezed(render(edit session, edit state).text()).contains("310.25 248.20 62.05")
 }
 
 test "the year can be changed while a policy is open" {
