@@ -13,7 +13,7 @@ const max_span_rows = 5
 const span_columns = [
   ui.TableColumn { title: "From", width: :fit, align: :right },
   ui.TableColumn { title: "To", width: :fit, align: :right },
-  ui.TableColumn { title: " Cheapest" },
+  ui.TableColumn { title: " Cheapest at these steps" },
 ]
 
 pub fn show(edit state: App) {

@@ -17,7 +17,8 @@ table Column | title: Str     | width: ui.Length | align: ui.Align {
 
 pub fn show(edit state: App) {
   listed = state.listing
-  title = "{listed.rows.size} of {listed.catalog.policies.size.with_noun("policy", "policies")}"
+  loaded = listed.catalog.policies.size.with_noun("policy", "policies")
+  title = "{listed.rows.size.with_commas()} of {loaded}"
   ui.panel(title, height: :fill, padding: (1, 0), () => {
     if listed.rows.is_empty() {
       return ui.text("No policy covers all of those. Press f to change the filter.")

@@ -185,7 +185,7 @@ test "the chart says which policy is the cheapest at which sizes" {
     """)
   expect screen.contains("At 1,500.00: costs 300.00, rank 1, 300.00 less than Lean")
   expect screen.contains("""
-    From To Cheapest
+    From To Cheapest at these steps
     0.00 100.00 Lean
     200.00 200.00 Tie of 2: Capped, Lean
     300.00 2,200.00 Capped
@@ -238,4 +238,22 @@ test "a chart leaves the sample year as it was" {
 test "there's no chart without a claim or a rival" {
   expect screen_after("y{end}\r\r\r").contains("This year has no claims")
   expect screen_of(catalog_of("A,,1,fire,,,,,", "Y,,fire,5"), "\r\r").contains("there's no rival")
+}
+
+// A panic in the view fails this test.
+test "any keys and clicks work on a screen of any size" (choices: List<u8>, columns: u8, rows: u8) {
+  extremes = catalog_of(
+    "A,,1000000000000,fire,1000000000000,1000000000000,100,0,0\n\x1b[2J保险,,0,flood,,,,,",
+    "Y,,flood,1000000000000\nY,,fire,0\nQuiet,,,",
+  )
+
+  for source in [samples.pet_insurance(), extremes] {
+    var state = App.new(source), session = ui.Session.new((Int(columns), Int(rows % 50)))
+    _ = render(edit session, edit state)
+    for choice in choices.first_items(40) {
+      events = session.active_events().filter(event => event is not :key(:char('q'), _))
+      session.send_event(events[choice % events.size])
+      expect not render(edit session, edit state).text().contains("\x1b")
+    }
+  }
 }

@@ -16,16 +16,16 @@ fn wait_for(terminal: net.Conn, edit screen: tui.Pane, text: Str) {
   }
 }
 
+// Writes far more than a team would load. Each policy costs 1 more than the one before it.
 fn write_files() {
+  var policies = "policy,insurer,premium,covers,claim_deductible,yearly_deductible,"
+  policies.add("customer_percent,claim_limit,yearly_limit\n")
+  for n in 1..=2000 { policies.add("Plan {n},Acme,{n},theft;fire,,500,10,,\n") }
+  io.save("policies.csv", policies)
   io.save(
-    "policies.csv",
-    """
-      policy,insurer,premium,covers,claim_deductible,yearly_deductible,customer_percent,claim_limit,yearly_limit
-      Lean,Acme,100,fire,500,,,,
-      Full,Acme,300,fire,,,,,
-      """,
+    "claims.csv",
+    "year,description,coverage,amount\n{"Smoky,Toaster,fire,100\n".repeat(200)}",
   )
-  io.save("claims.csv", "year,description,coverage,amount\nSmoky,Toaster,fire,150\n")
 }
 
 fn main() {
@@ -43,9 +43,11 @@ fn main() {
     exec.start("{program} policies.csv claims.csv", options) else panic("it didn't start")
   terminal = Exec.stream(child, :input) else panic("it has no terminal")
   var screen = tui.Pane.new(80, 24, 0)
-  wait_for(terminal, edit screen, "Lean (Acme) covers fire")
-  terminal.add("\x1b[B".bytes)
-  wait_for(terminal, edit screen, "Full (Acme) covers fire")
+  wait_for(terminal, edit screen, "2,000 of 2,000 policies")
+  terminal.add("\x1b[B\r".bytes)
+  wait_for(terminal, edit screen, "Rank 2 of 2000: 1.00 more than Plan 1 (Acme)")
+  terminal.add("\r".bytes)
+  wait_for(terminal, edit screen, "At 100.00: costs 2,452.00, rank 2")
   terminal.add("q".bytes)
 
   // Read to the end, since it can't end while the terminal's buffer is full.
