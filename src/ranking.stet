@@ -69,7 +69,5 @@ fn cheaper_count(sorted: [Offer], total: Money) -> Size {
     result == sorted.count(other => other.total < total)
   }
 
-  end = sorted.partition_point(other => other.total < total)
-  proof count_join(sorted[..end], sorted[end..], other => other.total < total)
-  end
+  sorted.partition_point(other => other.total < total)
 }
