@@ -24,4 +24,10 @@ pub fn show(edit state: App) {
 fn heading(listed: Listing) {
   ui.label(" {listed.year().name}: {wording.losses(listed.year())}", style: wording.strong)
   if not listed.required.is_empty() { ui.label(" Must cover: {listed.required.join(", ")}") }
+
+  // Such a loss may be meant, but a misspelled coverage looks just the same.
+  unknown = listed.coverages_nobody_has()
+  if not unknown.is_empty() {
+    ui.label(" No loaded policy covers: {unknown.join(", ")}", style: wording.losing)
+  }
 }

@@ -105,6 +105,13 @@ test "a filter that nothing meets says so, and can be undone" {
   expect screen_of(source, "f {down} \rf \r").contains("1 B 2.00 0.00 2.00 cheapest")
 }
 
+test "a loss that no policy covers is pointed out, in case it's misspelled" {
+  screen = screen_of(catalog_of("A,,1,fire,,,,,", "Y,,frie,5\nY,,fire,9\nY,,frie,5"), "")
+  expect screen.contains("No loaded policy covers: frie\n")
+    and screen.contains("1 A 1.00 10.00 11.00")
+  expect not screen_after("").contains("No loaded policy")
+}
+
 // Classic is sixth in the first year.
 const open_classic = "{down.repeat(5)}\r"
 
