@@ -15,4 +15,19 @@ The spec is a short brief. These are the readings that could change a ranking.
 4. A cheaper policy always ranks higher, and equal totals share a rank.
 5. The list has every policy that has the chosen coverages, and no other.
 6. The chart says that a policy wins at a claim size only if it costs less there than every other policy that's still listed.
-7. A mistake in a file is reported with its line, and never turns into a wrong price.
+7. A row or a number that can't be read is reported with its line, and never turns into a price.
+
+## Other rules
+- The customer's percentage is rounded to the nearest cent on each claim, with half a cent going up. The insurer gets the rest.
+- A policy's terms are the same for all of its coverages.
+- After a shared rank, the next is skipped, as in 1, 2, 2, 4. Tied policies keep the file's order.
+- Ranks and rivals come from the listed policies alone. The filter doesn't remove any claims.
+- The selection follows its policy to another year or filter, and goes to the top if that policy is filtered out.
+- A chart tries 51 evenly spaced sizes, and says nothing about those between them. Its steps go 0.01, 0.02, 0.05, 0.10 and so on. The first is the finest that reaches 50, twice the claim and twice any listed policy's deductibles.
+- Moving past a chart's edge brings further sizes into view.
+- A chart needs a claim and at least one other listed policy. It never changes the sample year.
+- Even a gap of a cent gets a bar. Wins and losses each get at least a row, so the two sides' scales can differ, and each is labeled.
+- Names of columns, coverages, years, policies and insurers match whatever their case and surrounding spaces. One insurer can't have two policies of the same name.
+- A claim's coverage that no loaded policy has counts as uncovered, and is named at the top of the screen in case it's misspelled.
+- An amount has at most two decimals, so `1.500` is refused and not guessed at. No amount, and no year's losses together, may pass 1,000,000,000,000, which keeps the arithmetic exact in 64 bits.
+- The first mistake in a file stops the program with exit code 1, as does a file with no policies or no years.
