@@ -20,7 +20,7 @@ const claim_columns: [Str] = ["year", "description", "coverage", "amount"]
 pub data BadPolicies { mistake: Mistake }
 pub data BadClaims { mistake: Mistake }
 
-pub fn Catalog.read(policies_csv: Str, claims_csv: Str) -> Catalog {
+pub fn Catalog.read(policies_csv: [u8], claims_csv: [u8]) -> Catalog {
   var spellings = Spellings {}
   policies = read_policies(policies_csv, edit spellings) catch mistake {
     fail BadPolicies { mistake }
@@ -38,9 +38,9 @@ fn Spellings.first(edit self, name: Str) -> Text {
   @by_key.get_or_insert(unicode.name_key(name), "{unicode.trim(name)}")
 }
 
-fn read_policies(text: Str, edit spellings: Spellings) -> List<Policy> {
+fn read_policies(file: [u8], edit spellings: Spellings) -> List<Policy> {
   var policies = List<Policy>(), seen = Set<(Text, Text)>()
-  for row in sheet.rows(text, policy_columns) {
+  for row in sheet.rows(file, policy_columns) {
     found = read_policy(row, edit spellings)
     if not seen.add((unicode.name_key(found.name), unicode.name_key(found.insurer))) {
       fail row.mistake("this insurer already has a policy named {found.name}")
@@ -78,9 +78,9 @@ fn read_policy(row: Row, edit spellings: Spellings) -> Policy {
   }
 }
 
-fn read_years(text: Str, edit spellings: Spellings) -> List<Year> {
+fn read_years(file: [u8], edit spellings: Spellings) -> List<Year> {
   var years = Map<Text, Year>(), totals = Map<Text, Money>()
-  for row in sheet.rows(text, claim_columns) {
+  for row in sheet.rows(file, claim_columns) {
     name = row.filled_text("year")
     key = unicode.name_key(name)
     edit year = years.get_or_insert(key, Year { name })

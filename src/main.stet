@@ -26,7 +26,7 @@ const time_to_stop = 5s
 type LoadError { message: Text }
 
 fn load(policies: Path, claims: Path) -> Catalog {
-  Catalog.read(io.read_text(policies), io.read_text(claims)) catch e {
+  Catalog.read(io.read(policies), io.read(claims)) catch e {
     message = match e {
       io.Error(reason) => "{reason.unquoted()}"
       BadPolicies(bad) => locate(policies, bad.mistake)

@@ -51,6 +51,18 @@ test "a mistake names its file and line" {
   expect main() == 1 and Log.lines == ["policy-wins: claims.csv, line 2: amount is blank"]
 }
 
+test "an é from an older spreadsheet is reported with its file and line" {
+  run_as_written()
+  (name, sample, word, line) = each(
+    ("policies.csv", samples.policies_csv, "Premier", 10),
+    ("claims.csv", samples.claims_csv, "Cut paw", 4),
+  )
+
+  Fs.files[name] = sample.bytes.replace(word, concat(["Caf", [0xe9]]))
+  message = "this isn't UTF-8 text, so save the file as CSV in UTF-8"
+  expect main() == 1 and Log.lines == ["policy-wins: {name}, line {line}: {message}"]
+}
+
 test "a file of claims isn't taken for the policies" {
   run_as_written()
   Fs.files["policies.csv"] = copy samples.claims_csv.bytes

@@ -9,10 +9,17 @@ pub type Row { line: Size, cells: Map<Text, Text> }
 
 // Returns each row that isn't blank. Every one of `columns` has to be there, so that a misspelled
 // heading can't pass for "no limit". Other columns are ignored.
-pub fn rows(text: Str, columns: [Str]) -> List<Row> {
+pub fn rows(file: [u8], columns: [Str]) -> List<Row> {
+  text = file.utf8() else fail not_utf8(file)
   read_rows(text, columns) catch csv.ParseError(e) {
     fail Mistake { line: e.line, message: "{e.kind.message()}" }
   }
+}
+
+fn not_utf8(file: [u8]) -> Mistake {
+  at = file.split('\n').list().find_where(line => line.utf8() is none)
+    else panic("a file is UTF-8 if all of its lines are")
+  Mistake { line: at + 1, message: "this isn't UTF-8 text, so save the file as CSV in UTF-8" }
 }
 
 fn read_rows(text: Str, columns: [Str]) -> List<Row> {

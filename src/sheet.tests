@@ -1,5 +1,10 @@
 fn row_with(cell: Str) -> Row { Row { line: 2, cells: Map.of_pairs([("x", "{cell}")]) } }
 
+fn mistake_in(file: [u8]) -> Mistake? {
+  _ = rows(file, ["name"]) catch mistake { return mistake }
+  none
+}
+
 test "a spreadsheet's export is read as it comes" {
   found = rows("\u{feff}Notes, NAME \r\n\"a\r\nb\",\" Smith, Jones \"\r\n,\r\nc,Lee\r\n", ["name"])
   expect found.map(row => row.text("name")) == ["Smith, Jones", "Lee"]
@@ -11,6 +16,20 @@ test "a missing column, a repeated one and a ragged row are mistakes" {
   expect rows("", ["name"]) fails Mistake { line: 1, .. }
   expect rows("name,Name\n", ["name"]) fails Mistake { line: 1, .. }
   expect rows("name,cost\na,1\nb,1,200\n", ["name"]) fails Mistake { line: 3, .. }
+}
+
+test "a byte that isn't UTF-8 is reported with its line, wherever it is" {
+  // Each # stands for the byte E9.
+  (text, line) = each(
+    ("nam#\na\n", 1),
+    ("name\né\n#\n#\n", 3),
+    ("\u{feff}name\r\n\r\na\r\nb#", 4),
+    ("name\n\"a\nb#\"\n", 3),
+    ("name,ignored\na,#\n", 2),
+  )
+
+  message = "this isn't UTF-8 text, so save the file as CSV in UTF-8"
+  expect mistake_in(text.bytes.replace("#", [0xe9])) == Mistake { line, message }
 }
 
 test "every amount reads back" (amount: Amount) {
