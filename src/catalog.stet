@@ -40,14 +40,14 @@ fn Spellings.first(edit self, name: Str) -> Text {
 
 fn read_policies(file: [u8], edit spellings: Spellings) -> List<Policy> {
   var policies = List<Policy>(), seen = Set<(Text, Text)>()
-  for row in sheet.rows(file, policy_columns) {
+  sheet.each_row(file, policy_columns, row => {
     found = read_policy(row, edit spellings)
     if not seen.add((unicode.name_key(found.name), unicode.name_key(found.insurer))) {
       fail row.mistake("this insurer already has a policy named {found.name}")
     }
 
     policies.push(found)
-  }
+  })
 
   if policies.is_empty() { fail Mistake { line: 1, message: "there are no policies" } }
   policies
@@ -80,11 +80,11 @@ fn read_policy(row: Row, edit spellings: Spellings) -> Policy {
 
 fn read_years(file: [u8], edit spellings: Spellings) -> List<Year> {
   var years = Map<Text, Year>(), totals = Map<Text, Money>()
-  for row in sheet.rows(file, claim_columns) {
+  sheet.each_row(file, claim_columns, row => {
     name = row.filled_text("year")
     key = unicode.name_key(name)
     edit year = years.get_or_insert(key, Year { name })
-    loss = read_claim(row, edit spellings) else continue
+    loss = read_claim(row, edit spellings) else return
 
     // This keeps every total that's worked out from the year far from overflowing.
     edit total = totals.get_or_insert(key, 0)
@@ -94,7 +94,7 @@ fn read_years(file: [u8], edit spellings: Spellings) -> List<Year> {
     }
 
     year.claims.push(loss)
-  }
+  })
 
   if years.is_empty() {
     fail Mistake { line: 1, message: "there are no sample years" }

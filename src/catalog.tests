@@ -1,8 +1,13 @@
 const one_policy = "Basic,Acme,100,fire,,,,,"
 const one_claim = "Bad,Shed,fire,50"
 
+// A # stands for the byte E9, which isn't UTF-8.
+fn file_of(columns: [Str], rows: Str) -> List<u8> {
+  "{columns.join(",")}\n{rows}".bytes.replace("#", [0xe9])
+}
+
 fn read_rows(policies: Str, claims: Str) -> Catalog {
-  Catalog.read("{policy_columns.join(",")}\n{policies}", "{claim_columns.join(",")}\n{claims}")
+  Catalog.read(file_of(policy_columns, policies), file_of(claim_columns, claims))
 }
 
 fn mistake_in(policies: Str, claims: Str) -> Text {
@@ -83,4 +88,32 @@ test "a mistake in a claim is reported with its line" {
   )
 
   expect mistake_in(one_policy, rows) == "claims {expected}"
+}
+
+// A row with each kind of mistake.
+const bad_policies: [Str] = ["B,,x,fire,,,,,", "B,,1,fire", `B",,1,fire,,,,,`, "Caf#,,1,fire,,,,,"]
+const bad_claims: [Str] = ["Y,,fire,x", "Y,,fire", `Y",,fire,1`, "Y,Caf#,fire,1", "Y,,fire,1#000"]
+
+test "of two bad policies, the first is reported" {
+  (first, second) = (each(bad_policies), each(bad_policies))
+  alone = mistake_in("{one_policy}\n{first}", one_claim)
+  expect alone.starts_with("policies 3: ")
+  expect mistake_in("{one_policy}\n{first}\n{second}", one_claim) == alone
+}
+
+test "of two bad claims, the first is reported" {
+  (first, second) = (each(bad_claims), each(bad_claims))
+  alone = mistake_in(one_policy, "{one_claim}\n{first}")
+  expect alone.starts_with("claims 3: ") and alone.contains("UTF-8") == first.has('#')
+  expect mistake_in(one_policy, "{one_claim}\n{first}\n{second}") == alone
+}
+
+test "a number that can't be read never passes for a blank, in any column" {
+  cell = each("none", "-", "-1", "1.500", "1 000", `"1,5"`, "1e3", "١٢", "1000000000000.01")
+  at = each(2, 4, 5, 6, 7, 8)
+  var cells: List<Text> = ["B", "", "1", "fire", "", "", "", "", ""]
+  cells[at] = cell
+  expect mistake_in("{one_policy}\n\n{cells.join(",")}", one_claim)
+    .starts_with("policies 4: {policy_columns[at]} is ")
+  expect mistake_in(one_policy, "{one_claim}\n\nY,,fire,{cell}").starts_with("claims 4: amount is ")
 }

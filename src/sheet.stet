@@ -7,22 +7,33 @@ pub data Mistake { line: Size, message: Text }
 
 pub type Row { line: Size, cells: Map<Text, Text> }
 
-// Returns each row that isn't blank. Every one of `columns` has to be there, so that a misspelled
-// heading can't pass for "no limit". Other columns are ignored.
-pub fn rows(file: [u8], columns: [Str]) -> List<Row> {
-  text = file.utf8() else fail not_utf8(file)
-  read_rows(text, columns) catch csv.ParseError(e) {
-    fail Mistake { line: e.line, message: "{e.kind.message()}" }
+// Passes on each row that isn't blank, and fails with the file's first mistake, whether that's
+// found here or by `handle`. Every one of `columns` has to be there, so that a misspelled heading
+// can't pass for "no limit". Other columns are ignored.
+pub fn each_row(file: [u8], columns: [Str], handle: fn(Row) fails Mistake) {
+  garbled = first_garbled_line(file)
+  read_rows(file.utf8_lossy(), columns, handle) catch e {
+    mistake = match e {
+      csv.ParseError(bad) => Mistake { line: bad.line, message: "{bad.kind.message()}" }
+      Mistake(found) => found
+    }
+
+    fail if garbled is some(line) and line <= mistake.line { not_utf8(line) } else { mistake }
   }
+
+  if garbled is some(line) { fail not_utf8(line) }
 }
 
-fn not_utf8(file: [u8]) -> Mistake {
-  at = file.split('\n').list().find_where(line => line.utf8() is none)
-    else panic("a file is UTF-8 if all of its lines are")
-  Mistake { line: at + 1, message: "this isn't UTF-8 text, so save the file as CSV in UTF-8" }
+fn first_garbled_line(file: [u8]) -> Size? {
+  if file.utf8() is not none { return none }
+  file.split('\n').list().find_where(line => line.utf8() is none).map(at => at + 1)
 }
 
-fn read_rows(text: Str, columns: [Str]) -> List<Row> {
+fn not_utf8(line: Size) -> Mistake {
+  Mistake { line, message: "this isn't UTF-8 text, so save the file as CSV in UTF-8" }
+}
+
+fn read_rows(text: Str, columns: [Str], handle: fn(Row) fails Mistake) {
   var reader = csv.named_reader(text, ',')
   reader.rename_columns(name => unicode.name_key(name))
   for column in columns {
@@ -31,17 +42,14 @@ fn read_rows(text: Str, columns: [Str]) -> List<Row> {
     }
   }
 
-  var found = List<Row>()
   while reader.next() {
     var cells = Map<Text, Text>()
     for column in columns {
       cells[column] = unicode.trim(reader.get(column) else panic("the heading was checked"))
     }
 
-    if cells.any((_, cell) => not cell.is_empty()) { found.push(Row { line: reader.line, cells }) }
+    if cells.any((_, cell) => not cell.is_empty()) { handle(Row { line: reader.line, cells }) }
   }
-
-  found
 }
 
 pub fn Row.mistake(self, take message: Text) -> Mistake { Mistake { line: @line, message } }

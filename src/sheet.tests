@@ -1,5 +1,11 @@
 fn row_with(cell: Str) -> Row { Row { line: 2, cells: Map.of_pairs([("x", "{cell}")]) } }
 
+fn rows(file: [u8], columns: [Str]) -> List<Row> {
+  var found = List<Row>()
+  each_row(file, columns, row => found.push(row))
+  found
+}
+
 fn mistake_in(file: [u8]) -> Mistake? {
   _ = rows(file, ["name"]) catch mistake { return mistake }
   none
