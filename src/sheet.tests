@@ -66,3 +66,37 @@ test "a percentage is from 0 to 100" {
   expect row_with("100").percent("x") == 100
   expect row_with(each("100.01", "-1", "%", "33.333")).percent("x") fails Mistake { line: 2, .. }
 }
+
+// Reads a number a character at a time, as README.md and NOTES.md describe it.
+fn plain_hundredths(cell: Str) -> Int? {
+  var value = 0, next_worth: Int? = none
+  for at, byte in cell.bytes {
+    if byte == '.' and next_worth is none and 0 < at < cell.size - 1 {
+      next_worth = 10
+      continue
+    }
+
+    digit = Int(try byte.to_digit(10))
+    match next_worth {
+      none => value = value * 10 + digit * 100
+      some(0) => return none
+      some(worth) => (value, next_worth) = (value + digit * worth, worth / 10)
+    }
+  }
+
+  value
+}
+
+test "every short cell is read as the number that it spells, or else refused" {
+  var cells: List<Text> = [""]
+  for _ in 0..5 {
+    cells = cells.flat_map(cell => "019.,-e".char_list().map(next => "{cell}{next}"))
+    for cell in cells {
+      expected = plain_hundredths(cell)
+      amount: Int? = some(row_with(cell).amount("x").units) catch Mistake { line: 2, .. } { none }
+      percent: Int? = some(row_with(cell).percent("x").units) catch Mistake { line: 2, .. } { none }
+      expect amount == expected
+      expect percent == if expected is some(n) and n <= 100_00 { expected } else { none }
+    }
+  }
+}
