@@ -132,6 +132,20 @@ pub fn Breakdown.total(self) -> Money { @premium + @deductible + @share + @over_
 pub fn Policy.breakdown(self, claims: [Claim]) -> Breakdown {
   claim result.total() == @yearly_cost(claims)
 
+  // Each cause has its own part of every claim, and nothing else.
+  claim result.premium == @premium
+  claim result.deductible.units
+    == @settle(claims).sum(split => split.claim_deductible.units + split.yearly_deductible.units)
+  claim result.share.units == @settle(claims).sum(split => split.share.units)
+  claim result.over_limit.units == @settle(claims).sum(split => split.over_limit.units)
+  claim result.uncovered.units
+    == claims.sum(loss => if @covers.has(loss.coverage) { 0 } else { loss.amount.units })
+
+  // No insurer is told that a term which its policy doesn't have is to blame.
+  claim if @claim_deductible == 0 and @yearly_deductible == 0 { result.deductible == 0 }
+  claim if @customer_percent == 0 { result.share == 0 }
+  claim if @claim_limit is none and @yearly_limit is none { result.over_limit == 0 }
+
   splits = @settle(claims)
   Breakdown {
     premium: @premium,

@@ -76,3 +76,17 @@ test "a larger loss never makes the year cheaper" (
   larger.insert(at % (amounts.size + 1), Claim { coverage: "fire", amount: max(a, b) })
   expect policy.yearly_cost(smaller) <= policy.yearly_cost(larger)
 }
+
+test "each cent of a cost is under its own cause" {
+  policy = Policy {
+    ..plain,
+    claim_deductible: 10,
+    yearly_deductible: 200,
+    customer_percent: 20,
+    claim_limit: 750,
+  }
+
+  claims = fires([1210, 60]) + [Claim { coverage: "flood", amount: 7 }]
+  expect policy.breakdown(claims)
+    == Breakdown { premium: 100, deductible: 220, share: 210, over_limit: 50, uncovered: 7 }
+}
