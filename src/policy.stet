@@ -33,7 +33,11 @@ pub fn Split.deductible(self) -> Money { @claim_deductible + @yearly_deductible 
 pub fn Split.customer(self) -> Money { @uncovered + @deductible() + @share + @over_limit }
 
 // What's left of a policy's yearly deductible and limit.
-data Balance { deductible: Amount, limit: Amount? }
+pub data Balance { deductible: Amount, limit: Amount? }
+
+fn Policy.opening_balance(self) -> Balance {
+  Balance { deductible: @yearly_deductible, limit: @yearly_limit }
+}
 
 fn capped(amount: Amount, limit: Amount?) -> Amount {
   if limit is some(most) { min(amount, most) } else { amount }
@@ -76,6 +80,15 @@ spec fn follows_terms(policy: Policy, loss: Claim, split: Split, deducted: Int, 
 spec fn deducted(splits: [Split]) -> Int { splits.sum(split => split.yearly_deductible.units) }
 spec fn paid_out(splits: [Split]) -> Int { splits.sum(split => split.insurer.units) }
 
+// True if `left` is all that these splits leave of the yearly deductible and limit.
+spec fn is_left(policy: Policy, left: Balance, splits: [Split]) -> Bool {
+  left.deductible.units == policy.yearly_deductible.units - deducted(splits)
+    and match policy.yearly_limit {
+      some(limit) => left.limit is some(room) and room.units == limit.units - paid_out(splits)
+      none => left.limit is none
+    }
+}
+
 // Settles one year's claims in order, and returns a split for each.
 pub fn Policy.settle(self, claims: [Claim]) -> List<Split> {
   claim result.size == claims.size
@@ -90,16 +103,11 @@ pub fn Policy.settle(self, claims: [Claim]) -> List<Split> {
   claim deducted(result) <= @yearly_deductible.units
   claim if @yearly_limit is some(limit) { paid_out(result) <= limit.units }
 
-  var left = Balance { deductible: @yearly_deductible, limit: @yearly_limit }
+  var left = @opening_balance()
   var splits = List<Split>()
   for at, loss in claims {
     invariant splits.size == at
-    invariant left.deductible.units == @yearly_deductible.units - deducted(splits)
-    invariant match @yearly_limit {
-      some(limit) => left.limit is some(room) and room.units == limit.units - paid_out(splits)
-      none => left.limit is none
-    }
-
+    invariant is_left(self, left, splits)
     invariant every i in 0..at {
       follows_terms(self, claims[i], splits[i], deducted(splits[..i]), paid_out(splits[..i]))
     }
@@ -108,6 +116,23 @@ pub fn Policy.settle(self, claims: [Claim]) -> List<Split> {
   }
 
   splits
+}
+
+// What's left for the rest of the year, once the claim at `last` has been settled.
+pub fn Policy.left_after(self, claims: [Claim], last: Size) -> Balance {
+  require last < claims.size
+
+  // What's left and what the year's settlement has used so far make up the whole.
+  claim is_left(self, result, @settle(claims)[..last + 1])
+
+  var left = @opening_balance()
+  for at in 0..last + 1 {
+    invariant is_left(self, left, @settle(claims)[..at])
+
+    _ = @split_claim(claims[at], edit left)
+  }
+
+  left
 }
 
 // All that the customer pays in a year with these claims.

@@ -90,3 +90,13 @@ test "each cent of a cost is under its own cause" {
   expect policy.breakdown(claims)
     == Breakdown { premium: 100, deductible: 220, share: 210, over_limit: 50, uncovered: 7 }
 }
+
+test "what's left for the year runs down to nothing, and only by its yearly terms" {
+  policy = Policy { ..plain, claim_deductible: 50, yearly_deductible: 400, yearly_limit: 300 }
+  claims = [Claim { coverage: "flood", amount: 900 }] + fires([300, 300, 300])
+  expect policy.left_after(claims, 0) == Balance { deductible: 400, limit: 300 }
+  expect policy.left_after(claims, 1) == Balance { deductible: 150, limit: 300 }
+  expect policy.left_after(claims, 2) == Balance { deductible: 0, limit: 200 }
+  expect policy.left_after(claims, 3) == Balance { deductible: 0, limit: 0 }
+  expect plain.left_after(claims, 3) == Balance { deductible: 0, limit: none }
+}

@@ -4,7 +4,7 @@ import extra/tui { Style }
 import ./app { App }
 import ./listing { Listing }
 import ./money { Money }
-import ./policy { Breakdown, Claim, Policy, Split }
+import ./policy { Balance, Breakdown, Claim, Policy, Split }
 import ./wording { cash, signed }
 
 // With less room than this, the terms and the causes are left out so that the claims can be seen.
@@ -118,7 +118,7 @@ fn show_claims(offer: Policy, claims: [Claim], selected: Size) -> Size {
   row = claims_table(claims, splits, selected)
   ui.separator()
   ui.text("Customer pays: {customer_parts(splits[row])}")
-  ui.label(carried_over(offer, splits[..row + 1]))
+  ui.label(carried_over(offer, offer.left_after(claims, row)))
   row
 }
 
@@ -151,17 +151,10 @@ fn customer_parts(split: Split) -> Text {
   if paid.is_empty() { "nothing" } else { paid.join(" + ") }
 }
 
-// Says what's left of the yearly deductible and limit once these claims are settled.
-fn carried_over(offer: Policy, settled: [Split]) -> Text {
+fn carried_over(offer: Policy, left: Balance) -> Text {
   var parts = List<Text>()
-  if offer.yearly_deductible > 0 {
-    left = offer.yearly_deductible - settled.sum(split => split.yearly_deductible)
-    parts.push("{cash(left)} of the deductible")
-  }
-
-  if offer.yearly_limit is some(limit) {
-    parts.push("{cash(limit - settled.sum(split => split.insurer))} of the limit")
-  }
+  if offer.yearly_deductible > 0 { parts.push("{cash(left.deductible)} of the deductible") }
+  if left.limit is some(limit) { parts.push("{cash(limit)} of the limit") }
 
   if parts.is_empty() { return "Nothing carries on to the next claim." }
   "Left for the year: {parts.join(", ")}"
