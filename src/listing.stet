@@ -1,7 +1,7 @@
 // The ranking for one choice of coverages and sample year. A new choice makes a new Listing.
 import ./catalog { Catalog, Year }
 import ./policy { Policy }
-import ./ranking { Standing, offers, rank }
+import ./ranking { Standing, is_in_order, offers, rank }
 
 pub type Listing {
   pub readonly catalog: Frozen<Catalog>,
@@ -11,6 +11,10 @@ pub type Listing {
 }
   claim @year_index < @catalog.years.size
   claim @rows == rank(offers(@catalog.policies, @required, @catalog.years[@year_index].claims))
+  claim is_in_order(@rows)
+  claim every a in @rows {
+    every b in @rows { (a.rank < b.rank) == (a.total < b.total) }
+  }
 
 pub fn Listing.new(
   take source: Frozen<Catalog>,
@@ -28,11 +32,26 @@ pub fn Listing.year(self) -> read Year { @catalog.years[@year_index] }
 pub fn Listing.policy_at(self, row: Size) -> read Policy { @catalog.policies[@rows[row].policy] }
 
 pub fn Listing.is_tied(self, row: Size) -> Bool {
+  require row < @rows.size
+
+  claim result
+    == any other in 0..@rows.size { other != row and @rows[other].total == @rows[row].total }
+
   [row - 1, row + 1].any(near => @rows.get(near) is some(other) and other.rank == @rows[row].rank)
 }
 
-// Returns the row of the cheapest other policy, or none if no other is listed.
+// Returns the row of the cheapest other policy, or none if no other is listed. Of several that
+// tie, it's the first.
 pub fn Listing.best_rival(self, row: Size) -> Size? {
+  require row < @rows.size
+
+  claim (result is none) == (@rows.size == 1)
+  claim if result is some(rival) {
+    rival != row and rival < @rows.size and every other in 0..@rows.size {
+      other == row or rival <= other and @rows[rival].total <= @rows[other].total
+    }
+  }
+
   if @rows.size < 2 { none } else if row == 0 { 1 } else { 0 }
 }
 

@@ -6,6 +6,12 @@ import ./policy { Claim, Policy }
 pub data Offer { policy: Size, total: Money }
 pub data Standing { policy: Size, total: Money, rank: Size }
 
+spec fn in_file_order(priced: [Offer]) -> Bool {
+  every j in 0..priced.size {
+    every i in 0..j { priced[i].policy < priced[j].policy }
+  }
+}
+
 // Prices each policy that has all of the required coverages.
 pub fn offers(policies: [Policy], required: [Text], claims: [Claim]) -> List<Offer> {
   claim every offer in result {
@@ -17,8 +23,11 @@ pub fn offers(policies: [Policy], required: [Text], claims: [Claim]) -> List<Off
       == if required.all(coverage => policies[i].covers.has(coverage)) { 1 } else { 0 }
   }
 
+  claim in_file_order(result)
+
   var found = List<Offer>()
   for at, candidate in policies {
+    invariant in_file_order(found)
     invariant every offer in found {
       offer.policy < at and offer.total == policies[offer.policy].yearly_cost(claims)
     }
@@ -36,6 +45,16 @@ pub fn offers(policies: [Policy], required: [Text], claims: [Claim]) -> List<Off
   found
 }
 
+// The cheaper of any two rows comes first, and if they tie, the one that's earlier in the file.
+pub spec fn is_in_order(rows: [Standing]) -> Bool {
+  every j in 0..rows.size {
+    every i in 0..j {
+      rows[i].total < rows[j].total
+        or rows[i].total == rows[j].total and rows[i].policy < rows[j].policy
+    }
+  }
+}
+
 // Puts the cheapest first. Equal totals share a rank and keep their order, as in 1, 2, 2, 4.
 pub fn rank(unranked: [Offer]) -> List<Standing> {
   claim is_permutation(result.map(row => Offer { policy: row.policy, total: row.total }), unranked)
@@ -44,6 +63,7 @@ pub fn rank(unranked: [Offer]) -> List<Standing> {
   }
 
   claim every i in 1..result.size { result[i - 1].total <= result[i].total }
+  claim if in_file_order(unranked) { is_in_order(result) }
 
   // No policy ranks below a dearer one, or apart from one that costs the same.
   claim every a in result {

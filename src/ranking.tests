@@ -30,4 +30,10 @@ test "equal totals share a rank and keep their order, and a cent parts them" {
   expect ranked.map(row => (row.rank, row.policy)) == [(1, 2), (2, 0), (2, 3), (4, 1)]
 }
 
+test "many policies that tie stay in the file's order" {
+  unranked = List.filled_by(300, at => Offer { policy: at, total: Money.units(at * 7 % 3) })
+  order = rank(unranked).map(row => (row.total, row.policy))
+  expect order.size == 300 and order.is_sorted()
+}
+
 expect rank([]).is_empty()
