@@ -1,6 +1,7 @@
 // A sweep that's being looked at: which claim is varied, the sizes in view, and a cursor on one.
 import ./listing { Listing }
-import ./money { Amount, Money }
+import ./money { Amount, Money, max_amount }
+import ./policy { Policy }
 import ./scale { Position, Scale, Zoom }
 import ./sweep { Point }
 
@@ -14,14 +15,53 @@ pub type Chart {
   pub cursor: Position,
 }
   claim @points.value == sweep.sweep(@listing, @own, @varied, @sizes)
+  // The sizes go up in fixed steps.
+  claim @points.size == 51
+  claim every at, point in @points.value {
+    point.size.units == @sizes.start.units + @sizes.step.units * at
+  }
+
+// True if it's a chart of this policy and this claim, against this listing.
+pub spec fn Chart.is_of(self, listed: Listing, own: Int, varied: Int) -> Bool {
+  @listing.value == listed and @own == own and @varied == varied
+}
+
+// The size that the cursor is on, in cents.
+spec fn Chart.cursor_cents(self) -> Int { @sizes.start.units + @sizes.step.units * @cursor }
+
+// True if the cursor is on this size, or on the step just below it.
+spec fn Chart.is_near(self, cents: Int) -> Bool { 0 <= cents - @cursor_cents() < @sizes.step.units }
+
+// True if 50 steps of this many cents reach 50.00, twice the claim and twice any listed deductible.
+spec fn reaches(listed: Listing, varied: Size, step: Int) -> Bool {
+  step * 50 >= 50_00
+    and step * 50 >= 2 * listed.year().claims[varied].amount.units
+    and every row in 0..listed.rows.size { step * 50 >= 2 * deductibles(listed.policy_at(row)) }
+}
+
+spec fn deductibles(offer: Policy) -> Int {
+  offer.claim_deductible.units + offer.yearly_deductible.units
+}
 
 // Starts at the claim's own size, with steps that reach twice that and twice any listed deductible.
 pub fn Chart.new(take listed: Frozen<Listing>, own: Size, varied: Size) -> Chart {
   require own < listed.rows.size and listed.rows.size >= 2 and varied < listed.year().claims.size
 
+  claim result.is_of(listed, own, varied)
+  claim result.sizes.start == 0 and result.is_near(listed.year().claims[varied].amount.units)
+  claim result.sizes.zoom == scale.widest_zoom or reaches(listed, varied, result.sizes.step.units)
+  claim every finer in 0..result.sizes.zoom {
+    not reaches(listed, varied, scale.step_at(finer).units)
+  }
+
   size = listed.year().claims[varied].amount
   var reach: Money = max(size, least_reach)
   for row in 0..listed.rows.size {
+    invariant reach >= size and reach >= least_reach
+    invariant every done in 0..row { reach.units >= deductibles(listed.policy_at(done)) }
+    invariant reach == max(size, least_reach)
+      or any done in 0..row { reach.units == deductibles(listed.policy_at(done)) }
+
     offer = listed.policy_at(row)
     reach = max(reach, offer.claim_deductible + offer.yearly_deductible)
   }
@@ -39,26 +79,67 @@ fn chart_around(
   size: Amount,
   zoom: Zoom,
 ) -> Chart {
+  claim result.is_of(listed, own, varied)
+  claim result.sizes.zoom == zoom and result.is_near(size.units)
+  claim if size.units <= result.sizes.step.units * 50 { result.sizes.start == 0 }
+
   sizes = Scale.around(size, zoom)
   points = Frozen.of(sweep.sweep(listed, own, varied, sizes))
   cursor = sizes.position_of(size) else panic("a scale holds the size that it's around")
   Chart { listing: listed, own, varied, sizes, points, cursor }
 }
 
-pub fn Chart.point(self) -> read Point { @points[@cursor] }
+pub fn Chart.point(self) -> read Point {
+  claim result.size.units == @cursor_cents()
+
+  @points[@cursor]
+}
 
 // The sizes in view follow the cursor past either edge, as far as there are amounts.
 pub fn Chart.move_by(edit self, steps: Int) {
+  claim @is_of(old @listing, old @own, old @varied)
+  claim @sizes.step == old @sizes.step
+
+  spec target = old (@cursor_cents() + @sizes.step.units * steps)
+  claim if 0 <= target <= max_amount.units { @cursor_cents() == target } else { self == old self }
+  claim if 0 <= old @cursor + steps <= 50 { @sizes == old @sizes }
+
   size = Amount.of(@point().size + @sizes.step * steps) else return
   if @sizes.position_of(size) is some(position) {
     @cursor = position
   } else {
+    spec before = self
     self = chart_around(@listing, @own, @varied, size, @sizes.zoom)
+    proof steps_line_up(
+      @sizes.step.units,
+      before.sizes.start.units,
+      before.cursor + steps,
+      @sizes.start.units,
+      @cursor,
+    )
   }
+}
+
+// Two scales with the same step share their sizes, since each starts at a whole number of steps.
+proof fn steps_line_up(step: Int, start: Int, at: Int, new_start: Int, new_at: Int) {
+  require step > 0, start % step == 0, new_start % step == 0
+  require 0 <= start + step * at - (new_start + step * new_at) < step
+
+  claim start + step * at == new_start + step * new_at
+
+  apart = start / step + at - new_start / step - new_at
+  prove start + step * at - (new_start + step * new_at) == step * apart
+  prove apart == 0
 }
 
 // Takes wider steps, or finer ones if `levels` is negative, around the cursor.
 pub fn Chart.widen(edit self, levels: Int) {
+  claim @is_of(old @listing, old @own, old @varied)
+  claim @is_near(old @cursor_cents())
+
+  spec target = old @sizes.zoom + levels
+  claim if 0 <= target <= scale.widest_zoom { @sizes.zoom == target } else { self == old self }
+
   zoom = Zoom.of(@sizes.zoom + levels) else return
   self = chart_around(@listing, @own, @varied, @point().size, zoom)
 }

@@ -11,6 +11,7 @@ pub type Listing {
 }
   claim @year_index < @catalog.years.size
   claim @rows == rank(offers(@catalog.policies, @required, @catalog.years[@year_index].claims))
+  claim every row in @rows { row.policy < @catalog.policies.size }
   claim is_in_order(@rows)
   claim every a in @rows {
     every b in @rows { (a.rank < b.rank) == (a.total < b.total) }

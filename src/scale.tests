@@ -1,6 +1,7 @@
 test "the steps are round numbers" {
   zooms: List<Zoom> = [0, 1, 2, 3, 12, 13]
   expect zooms.map(zoom => step_at(zoom)) == [0.01, 0.02, 0.05, 0.10, 100, 200]
+  for zoom in 3..=widest_zoom { expect step_at(zoom) == step_at(zoom - 3) * 10 }
 }
 
 test "the finest zoom that reaches a size is chosen" {

@@ -1,0 +1,35 @@
+import ./catalog { Catalog, Year }
+import ./policy { Claim }
+
+const plain = Policy { name: "Plain", covers: ["fire"] }
+
+// Charts a year's only claim. The third policy is listed only if it covers fire.
+fn chart_of(third: Policy, amount: Amount) -> Chart {
+  year = Year { name: "Y", claims: [Claim { coverage: "fire", amount }] }
+  source = Catalog { policies: [plain, plain, third], coverages: [], years: [year] }
+  Chart.new(Frozen.of(Listing.new(Frozen.of(source), ["fire"], 0)), 0, 0)
+}
+
+test "the first step reaches 50, twice the claim and twice a listed policy's deductibles" {
+  steep = Policy { ..plain, claim_deductible: 2000, yearly_deductible: 500.01 }
+  expect chart_of(plain, 0).sizes.step == 1
+  expect chart_of(plain, 2500).sizes.step == 100
+  expect chart_of(plain, 2500.01).sizes.step == 200
+  expect chart_of(steep, 0).sizes.step == 200
+  expect chart_of(Policy { ..steep, covers: ["flood"] }, 0).sizes.step == 1
+}
+
+test "the cursor goes past either edge and back without missing a step" {
+  var shown = chart_of(plain, 0)
+  for size in 1..=120 {
+    shown.move_by(1)
+    expect shown.point().size.units == size * 100
+  }
+
+  for size in reverse 0..120 {
+    shown.move_by(-1)
+    expect shown.point().size.units == size * 100
+  }
+
+  expect shown == chart_of(plain, 0)
+}
