@@ -3,7 +3,7 @@ import ./listing { Listing }
 import ./money { Amount, Money, max_amount }
 import ./policy { Policy }
 import ./scale { Position, Scale, Zoom }
-import ./sweep { Point }
+import ./sweep { Point, Span }
 
 pub type Chart {
   pub readonly listing: Frozen<Listing>,
@@ -142,4 +142,15 @@ pub fn Chart.widen(edit self, levels: Int) {
 
   zoom = Zoom.of(@sizes.zoom + levels) else return
   self = chart_around(@listing, @own, @varied, @point().size, zoom)
+}
+
+// The table of ranges names the policies of each span's first point. They're the cheapest at every
+// step of that span, and no other policy is.
+pub proof fn a_range_names_its_winners(shown: Chart, span: Span, at: Position, row: Size) {
+  require row < shown.listing.rows.size, span.first <= at <= span.last
+
+  spec totals = sweep.totals_at(shown.listing, shown.varied, shown.points[at].size)
+  claim if sweep.spans(shown.points).has(span) {
+    shown.points[span.first].cheapest.has(row) == every other in totals { totals[row] <= other }
+  }
 }

@@ -33,7 +33,7 @@ fn resized(claims: [Claim], varied: Size, size: Amount) -> List<Claim> {
 }
 
 // What each listed policy costs if the year's claim at `varied` has this size.
-fn totals_at(listed: Listing, varied: Size, size: Amount) -> List<Money> {
+pub fn totals_at(listed: Listing, varied: Size, size: Amount) -> List<Money> {
   claim result.size == listed.rows.size
   claim every row in 0..listed.rows.size {
     result[row] == listed.policy_at(row).yearly_cost(resized(listed.year().claims, varied, size))
@@ -41,6 +41,11 @@ fn totals_at(listed: Listing, varied: Size, size: Amount) -> List<Money> {
 
   claims = resized(listed.year().claims, varied, size)
   List.filled_by(listed.rows.size, row => listed.policy_at(row).yearly_cost(claims))
+}
+
+// True if each of these is a row of the listing, and none is named twice.
+spec fn are_rising_rows(rows: [Size], row_count: Int) -> Bool {
+  every i, row in rows { row < row_count and (i == 0 or rows[i - 1] < row) }
 }
 
 fn compare(totals: [Money], own: Size, size: Amount) -> Point {
@@ -56,6 +61,8 @@ fn compare(totals: [Money], own: Size, size: Amount) -> Point {
     result.cheapest.has(row) == totals.all(other => totals[row] <= other)
   }
 
+  claim are_rising_rows(result.cheapest, totals.size)
+
   // No insurer is told that it wins where another policy costs the same or less.
   claim (result.total < result.rival_total)
     == every row in 0..totals.size { row == own or totals[own] < totals[row] }
@@ -68,6 +75,8 @@ fn compare(totals: [Money], own: Size, size: Amount) -> Point {
   lowest = min(totals[own], totals[rival])
   var cheapest = List<Size>()
   for row, total in totals {
+    invariant are_rising_rows(cheapest, row)
+
     if total == lowest { cheapest.push(row) }
   }
 
@@ -92,9 +101,48 @@ pub fn sweep(listed: Listing, own: Size, varied: Size, sizes: Scale) -> List<Poi
 // Neighboring points at which the same policies are the cheapest. `last` is included.
 pub data Span { first: Position, last: Position }
 
+// True if the spans run from the first point to just before `end`, with no gap and no overlap.
+pub spec fn run_up_to(found: [Span], end: Int) -> Bool {
+  end == (if found.last() is some(span) { span.last + 1 } else { 0 }) and every i, span in found {
+    span.first <= span.last < end and span.first == if i == 0 { 0 } else { found[i - 1].last + 1 }
+  }
+}
+
 pub fn spans(points: [Point]) -> List<Span> {
+  require points.size <= step_count + 1
+
+  claim run_up_to(result, points.size)
+  claim every at in 0..points.size { result.count(span => span.first <= at <= span.last) == 1 }
+  claim every span in result {
+    every at in span.first..=span.last { points[at].cheapest == points[span.first].cheapest }
+  }
+
+  // A span ends only where the winners change.
+  claim every span in result {
+    span.last + 1 == points.size or points[span.last + 1].cheapest != points[span.last].cheapest
+  }
+
   var found = List<Span>(), first = 0
   for at, point in points {
+    invariant 0 <= first <= at and run_up_to(found, first)
+    invariant if at == points.size {
+      first == at
+    } else {
+      every i in first..=at { points[i].cheapest == points[first].cheapest }
+    }
+
+    invariant every i in 0..points.size {
+      found.count(span => span.first <= i <= span.last) == if i < first { 1 } else { 0 }
+    }
+
+    invariant every span in found {
+      every i in span.first..=span.last { points[i].cheapest == points[span.first].cheapest }
+    }
+
+    invariant every span in found {
+      span.last + 1 == points.size or points[span.last + 1].cheapest != points[span.last].cheapest
+    }
+
     if points.get(at + 1) is some(next) and next.cheapest == point.cheapest { continue }
     found.push(Span { first, last: at })
     first = at + 1
