@@ -144,13 +144,42 @@ pub fn Chart.widen(edit self, levels: Int) {
   self = chart_around(@listing, @own, @varied, @point().size, zoom)
 }
 
+// What each listed policy costs at one of the steps.
+fn Chart.totals(self, at: Position) -> List<Money> {
+  sweep.totals_at(@listing, @varied, @sizes.size_at(at))
+}
+
+spec fn beats_all(totals: [Money], own: Int) -> Bool {
+  0 <= own < totals.size and every row, total in totals { row == own or totals[own] < total }
+}
+
+spec fn is_lowest(totals: [Money], row: Int) -> Bool {
+  0 <= row < totals.size and every total in totals { totals[row] <= total }
+}
+
+// `best` is the first step at which the policy does best against its rival.
+pub data Tally { wins: Size, ties: Size, best: Position }
+
+pub fn Chart.tally(self) -> Tally {
+  claim result.wins == range_list(0, 51).count(at => beats_all(@totals(at), @own))
+  claim result.ties == range_list(0, 51)
+    .count(at => is_lowest(@totals(at), @own) and not beats_all(@totals(at), @own))
+  claim every at in 0..51 { @points[result.best].gap() <= @points[at].gap() }
+  claim every at in 0..result.best { @points[result.best].gap() < @points[at].gap() }
+
+  Tally {
+    wins: @points.count(point => point.gap() < 0),
+    ties: @points.count(point => point.gap() == 0),
+    best: @points.find_min_by(point => point.gap()) else panic("a sweep has points"),
+  }
+}
+
 // The table of ranges names the policies of each span's first point. They're the cheapest at every
 // step of that span, and no other policy is.
 pub proof fn a_range_names_its_winners(shown: Chart, span: Span, at: Position, row: Size) {
-  require row < shown.listing.rows.size, span.first <= at <= span.last
+  require span.first <= at <= span.last
 
-  spec totals = sweep.totals_at(shown.listing, shown.varied, shown.points[at].size)
   claim if sweep.spans(shown.points).has(span) {
-    shown.points[span.first].cheapest.has(row) == every other in totals { totals[row] <= other }
+    shown.points[span.first].cheapest.has(row) == is_lowest(shown.totals(at), row)
   }
 }

@@ -1,9 +1,9 @@
 import ./catalog { Catalog, Year }
 import ./policy { Claim }
 
-const plain = Policy { name: "Plain", covers: ["fire"] }
+const plain = Policy { name: "Plain", premium: 10, covers: ["fire"] }
 
-// Charts a year's only claim. The third policy is listed only if it covers fire.
+// Charts a year's only claim for the cheapest policy. The third is listed only if it covers fire.
 fn chart_of(third: Policy, amount: Amount) -> Chart {
   year = Year { name: "Y", claims: [Claim { coverage: "fire", amount }] }
   source = Catalog { policies: [plain, plain, third], coverages: [], years: [year] }
@@ -32,4 +32,11 @@ test "the cursor goes past either edge and back without missing a step" {
   }
 
   expect shown == chart_of(plain, 0)
+}
+
+test "a tie for the lowest cost isn't a win, and a tie for second place is a loss" {
+  // The first two cost 10 at any size. The third costs the loss, up to 20.
+  lean = Policy { ..plain, premium: 0, claim_deductible: 20 }
+  expect chart_of(lean, 5).tally() == Tally { wins: 10, ties: 1, best: 0 }
+  expect chart_of(lean, 25).tally() == Tally { wins: 0, ties: 41, best: 10 }
 }

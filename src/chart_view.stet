@@ -2,9 +2,9 @@
 import extra/term_ui as ui
 import extra/tui { Style }
 import ./app { App }
-import ./chart { Chart }
+import ./chart { Chart, Tally }
 import ./plot
-import ./sweep { Point, Span }
+import ./sweep { Span }
 import ./wording { cash }
 
 // A longer list scrolls.
@@ -25,7 +25,7 @@ pub fn show(edit state: App) {
 fn show_chart(edit shown: Chart) {
   name = wording.full_name(shown.listing.policy_at(shown.own))
   ui.panel("When {name} wins", height: :fill, padding: (1, 0), () => {
-    ui.label(summary(shown.points), style: wording.strong)
+    ui.label(summary(shown), style: wording.strong)
     ui.label(caption(shown), style: wording.muted)
     ui.canvas((edit frame) => plot.draw(edit frame, shown.points, shown.cursor))
     ui.text(readout(shown), style: wording.gap_style(shown.point().gap()))
@@ -45,16 +45,16 @@ fn caption(shown: Chart) -> Text {
   "Steps of {cash(shown.sizes.step)} in {loss.description} ({sample})"
 }
 
-fn summary(points: [Point]) -> Text {
-  wins = points.count(point => point.gap() < 0)
-  ties = points.count(point => point.gap() == 0)
+fn summary(shown: Chart) -> Text {
+  points = shown.points
+  Tally { wins, ties, best } = shown.tally()
   if ties > 0 {
     return "Wins at {wins} of these {points.size} sizes, and ties at {ties}"
   }
 
   if wins > 0 { return "Wins at {wins} of these {points.size} sizes" }
 
-  closest = points.min_by(point => point.gap()) else panic("a sweep has points")
+  closest = points[best]
   "Wins at none of these sizes. It's closest at {cash(closest.size)}, {cash(closest.gap())} behind."
 }
 

@@ -17,7 +17,11 @@ pub data Point {
 }
 
 // It's below 0 where the policy wins.
-pub fn Point.gap(self) -> Money { @total - @rival_total }
+pub fn Point.gap(self) -> Money {
+  claim result.units == @total.units - @rival_total.units
+
+  @total - @rival_total
+}
 
 fn resized(claims: [Claim], varied: Size, size: Amount) -> List<Claim> {
   require varied < claims.size
