@@ -33,30 +33,62 @@ pub fn App.can_chart(self) -> Bool {
   @listing.rows.size >= 2 and not @listing.year().claims.is_empty()
 }
 
+// True if the screen is a chart of the selected policy and claim, against the policies now listed.
+spec fn App.charts_selection(self) -> Bool {
+  @screen is :chart(shown) and shown.is_of(@listing, @selected, @selected_claim)
+}
+
 pub fn App.open_chart(edit self) {
+  claim self == App { ..old self, screen: @screen }
+  claim if @can_chart() { @charts_selection() } else { @screen == old @screen }
+
   if @can_chart() {
     @screen = :chart(Chart.new(@listing, @selected, @selected_claim))
   }
 }
 
 pub fn App.chart_next_claim(edit self) {
+  claim @listing == old @listing and @selected == old @selected
+  claim if @can_chart() { @charts_selection() }
+
   @selected_claim = (@selected_claim + 1) % @listing.year().claims.size
   @open_chart()
 }
 
 pub fn App.choose_year(edit self, year_index: Size) {
+  claim @listing.catalog == old @listing.catalog and @listing.required == old @listing.required
+  claim @listing.year_index == year_index
+
   @relist(Listing.new(@listing.catalog, @listing.required, year_index))
   @selected_claim = 0
 }
 
 pub fn App.toggle_coverage(edit self, coverage: Text) {
+  claim @listing.catalog == old @listing.catalog and @listing.year_index == old @listing.year_index
+  claim every name: Text {
+    @listing.required.has(name) == ((old @listing.required).has(name) != (name == coverage))
+  }
+
   var required = @listing.required
-  if required.find(coverage) is some(at) { required.remove(at) } else { required.push(coverage) }
+  if required.has(coverage) {
+    required.retain(name => name != coverage)
+  } else {
+    required.push(coverage)
+  }
+
   @relist(Listing.new(@listing.catalog, required, @listing.year_index))
 }
 
 // The selection stays on its policy wherever that moves, or goes to the top if it's filtered out.
 fn App.relist(edit self, take next: Listing) {
+  claim @listing.value == old next
+  claim if old @listing.rows.get(@selected) is some(was)
+      and @listing.rows.any(row => row.policy == was.policy) {
+    @listing.rows[@selected].policy == was.policy
+  } else {
+    @selected == 0
+  }
+
   followed = @listing.rows.get(@selected)?.policy
   @selected = next.rows.find_where(row => some(row.policy) == followed) else 0
   @listing = Frozen.of(next)
