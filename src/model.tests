@@ -1,0 +1,111 @@
+// A plain model of the prices and the ranking, written from SPEC.md and NOTES.md. It calls none of
+// the program's code, and has to stay that way. Amounts are in cents.
+
+pub type Peril = fire | flood | theft
+
+pub data Plan {
+  name: Text,
+  covers: List<Peril>,
+  premium: Int,
+  claim_deductible: Int,
+  yearly_deductible: Int,
+  // In hundredths of a percent.
+  share: Int,
+  claim_limit: Int?,
+  yearly_limit: Int?,
+}
+
+pub data Loss { peril: Peril, cents: Int }
+
+// The totals of all the losses so far. One loss's part is the difference that it makes to them.
+pub data Ledger {
+  lost: Int = 0,
+  uncovered: Int = 0,
+  claim_deductibles: Int = 0,
+  yearly_deductible: Int = 0,
+  share: Int = 0,
+  paid: Int = 0,
+}
+
+pub fn Plan.ledger(self, losses: [Loss]) -> Ledger {
+  var sums = Ledger {}, payable = 0
+  for loss in losses {
+    sums.lost += loss.cents
+    if not @covers.has(loss.peril) {
+      sums.uncovered += loss.cents
+      continue
+    }
+
+    deducted_before = sums.deductibles()
+    sums.claim_deductibles += min(loss.cents, @claim_deductible)
+    sums.yearly_deductible =
+      min(sums.lost - sums.uncovered - sums.claim_deductibles, @yearly_deductible)
+    sharable = loss.cents - (sums.deductibles() - deducted_before)
+
+    // The insurer's part rounds half a cent down, since the customer's rounds it up.
+    owed = (sharable * (100_00 - @share) + 49_99) / 100_00
+    sums.share += sharable - owed
+    payable += min(owed, @claim_limit else owed)
+    sums.paid = min(payable, @yearly_limit else payable)
+  }
+
+  sums
+}
+
+pub fn Ledger.deductibles(self) -> Int { @claim_deductibles + @yearly_deductible }
+
+pub fn Ledger.over_limit(self) -> Int { @lost - @uncovered - @deductibles() - @share - @paid }
+
+pub fn Plan.cost(self, losses: [Loss]) -> Int {
+  sums = @ledger(losses)
+  @premium + sums.lost - sums.paid
+}
+
+pub fn ranked(plans: [Plan], ticked: [Peril], losses: [Loss]) -> List<Plan> {
+  var rows = List<Plan>()
+  for plan in plans {
+    if ticked.any(peril => not plan.covers.has(peril)) { continue }
+    ahead = rows.count(row => row.cost(losses) <= plan.cost(losses))
+    rows.insert(ahead, plan)
+  }
+
+  rows
+}
+
+pub fn cash(cents: Int) -> Text { "{(cents / 100).with_commas()}.{(cents % 100).zero_pad(2)}" }
+
+fn cell(cents: Int?) -> Text {
+  if cents is some(n) { cash(n).replace(",", "") } else { "" }
+}
+
+pub fn policies_csv(plans: [Plan]) -> Text {
+  var file = "policy,insurer,covers,premium,claim_deductible,yearly_deductible,"
+  file.add("customer_percent,claim_limit,yearly_limit\n")
+  for plan in plans {
+    numbers: List<Int?> = [
+      plan.premium,
+      plan.claim_deductible,
+      plan.yearly_deductible,
+      plan.share,
+      plan.claim_limit,
+      plan.yearly_limit,
+    ]
+    covers = plan.covers.map(peril => peril.name).join(";")
+    file.add("{plan.name},,{covers},{numbers.map(n => cell(n)).join(",")}\n")
+  }
+
+  file
+}
+
+// The years are named Y0, Y1 and so on, and each year's losses L0, L1 and so on.
+pub fn claims_csv(years: [List<Loss>]) -> Text {
+  var file = "year,description,coverage,amount\n"
+  for year, losses in years {
+    if losses.is_empty() { file.add("Y{year},,,\n") }
+    for at, loss in losses {
+      file.add("Y{year},L{at},{loss.peril.name},{cell(loss.cents)}\n")
+    }
+  }
+
+  file
+}

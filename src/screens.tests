@@ -1,0 +1,299 @@
+// Presses random keys over random files, and after each one compares the screen with what the plain
+// model says that it has to show.
+import random { Rng }
+import extra/term_ui as ui
+import ./app { App }
+import ./catalog { Catalog }
+import ./model { Ledger, Loss, Peril, Plan, cash }
+import ./view
+
+const up = "\x1b[A"
+const down = "\x1b[B"
+const home = "\x1b[H"
+const escape = "\x1b"
+
+// The program, on a screen that's large enough for any amount.
+type Program { state: App, session: ui.Session }
+
+// `text` and `selection` have no borders or padding.
+data Screen { text: Text, selection: Text }
+
+fn squeezed(text: Str) -> Text {
+  var bare = "{text}"
+  for border in "│─╭╮╰╯┌┐└┘├┤".chars { bare = bare.replace("{border}", " ") }
+  bare.lines().map(line => line.words().list().join(" ")).join("\n")
+}
+
+fn Program.press(edit self, keys: Str) -> Screen {
+  @session.send_keys(keys, uses_alt: false)
+  frame =
+    @session.render((edit provider) => with ui.View = edit provider { view.show(edit @state) })
+  Screen { text: squeezed(frame.text()), selection: squeezed(ui.highlighted_text(frame)) }
+}
+
+// Expects these whole lines, one under another. An empty one stands for a rule or a blank row.
+fn Screen.expect_lines(self, lines: [Text]) {
+  expect "\n{@text}\n".contains("\n{lines.join("\n")}\n")
+}
+
+// The files, and what the user has chosen so far.
+data Visit {
+  plans: List<Plan>,
+  years: List<List<Loss>>,
+  year: Int = 0,
+  ticked: List<Peril> = [],
+  row: Int = 0,
+  loss: Int = 0,
+}
+
+fn Visit.losses(self) -> [Loss] { @years[@year] }
+
+fn Visit.listed(self) -> List<Plan> { model.ranked(@plans, @ticked, @losses()) }
+
+fn rank_of(cost: Int, costs: [Int]) -> Int { 1 + costs.count(other => other < cost) }
+
+fn signed(cents: Int) -> Text { "{["-", "", "+"][cents.sign() + 1]}{cash(cents.abs())}" }
+
+// The first of the cheapest rows but this one.
+fn rival_of(row: Int, costs: [Int]) -> Int {
+  others = List.filled_by(costs.size, at => (costs[at], at)).filter(pair => pair.1 != row)
+  others.sorted()[0].1
+}
+
+fn versus(listed: [Plan], row: Int, costs: [Int]) -> Text {
+  rival = rival_of(row, costs)
+  gap = costs[row] - costs[rival]
+  match gap.sign() {
+    0 => "the same as {listed[rival].name}"
+    1 => "{cash(gap)} more than {listed[rival].name}"
+    else => "{cash(-gap)} less than {listed[rival].name}"
+  }
+}
+
+fn Visit.check_heading(self, screen: Screen) {
+  lost = cash(@losses().sum(loss => loss.cents))
+  var lines: List<Text> = [
+    match @losses().size {
+      0 => "Y{@year}: no losses"
+      1 => "Y{@year}: 1 claim, {lost} in losses"
+      else => "Y{@year}: {@losses().size} claims, {lost} in losses"
+    },
+  ]
+
+  if not @ticked.is_empty() {
+    lines.push("Must cover: {@ticked.map(peril => peril.name).join(", ")}")
+  }
+
+  screen.expect_lines(lines)
+}
+
+fn Visit.check_ranking(self, screen: Screen) {
+  @check_heading(screen)
+  listed = @listed()
+  title = "{listed.size} of {@plans.size} policies"
+  if listed.is_empty() {
+    return screen.expect_lines([
+      title,
+      "No policy covers all of those. Press f to change the filter.",
+    ])
+  }
+
+  costs = listed.map(plan => plan.cost(@losses()))
+  var rows = List<Text>()
+  for at, plan in listed {
+    cost = costs[at]
+    mark = if costs.count(other => other == cost) > 1 { "=" } else { "" }
+    behind = if cost == costs[0] { "cheapest" } else { signed(cost - costs[0]) }
+    amounts = "{cash(plan.premium)} {cash(cost - plan.premium)} {cash(cost)}"
+    rows.push("{mark}{rank_of(cost, costs)} {plan.name} {amounts} {behind}")
+  }
+
+  headings: List<Text> = [title, "Rank Policy Insurer Premium On claims Yearly cost vs. best"]
+  screen.expect_lines(headings + rows + [""])
+  expect screen.selection == rows[@row]
+}
+
+fn causes(plan: Plan, losses: [Loss]) -> List<(Text, Int)> {
+  sums = plan.ledger(losses)
+  [
+    ("Premium", plan.premium),
+    ("Deductibles", sums.deductibles()),
+    ("Customer's share", sums.share),
+    ("Over the limit", sums.over_limit()),
+    ("Not covered", sums.uncovered),
+    ("Yearly cost", plan.cost(losses)),
+  ]
+}
+
+fn Visit.check_policy(self, screen: Screen) {
+  @check_heading(screen)
+  listed = @listed()
+  costs = listed.map(plan => plan.cost(@losses()))
+  var compared: List<Plan> = [listed[@row]]
+  var verdict = "The only policy listed, so there's no rival to chart it against"
+  if listed.size > 1 {
+    compared.push(listed[rival_of(@row, costs)])
+    verdict = "Rank {rank_of(costs[@row], costs)} of {listed.size}: {versus(listed, @row, costs)}"
+  }
+
+  screen.expect_lines([listed[@row].name, verdict])
+
+  columns = compared.map(plan => causes(plan, @losses()))
+  var lines: List<Text> = [compared.map(plan => plan.name).join(" ")]
+  if compared.size == 2 { lines[0].add(" Difference") }
+  for at, (title, _) in columns[0] {
+    amounts = columns.map(column => column[at].1)
+    if amounts.sum() == 0 and title != "Yearly cost" { continue }
+
+    var cells = amounts.map(amount => cash(amount))
+    if amounts is [own, theirs] { cells.push(signed(own - theirs)) }
+    lines.push("{title} {cells.join(" ")}")
+  }
+
+  screen.expect_lines(lines + [""])
+  @check_claims(listed[@row], screen)
+}
+
+fn Visit.check_claims(self, plan: Plan, screen: Screen) {
+  losses = @losses()
+  if losses.is_empty() {
+    return screen.expect_lines(["This year has no claims, so only the premium counts."])
+  }
+
+  ledgers = List.filled_by(losses.size + 1, count => plan.ledger(losses[..count]))
+  var rows: List<Text> = ["Claim Coverage Loss Insurer pays Customer pays"]
+  for at, loss in losses {
+    paid = ledgers[at + 1].paid - ledgers[at].paid
+    rows.push("L{at} {loss.peril.name} {cash(loss.cents)} {cash(paid)} {cash(loss.cents - paid)}")
+  }
+
+  screen.expect_lines(rows + [""])
+  expect screen.selection == rows[@loss + 1]
+  screen.expect_lines([
+    customer_pays(ledgers[@loss], ledgers[@loss + 1]),
+    left_over(plan, ledgers[@loss + 1]),
+  ])
+}
+
+fn customer_pays(before: Ledger, after: Ledger) -> Text {
+  parts: List<Text> = [
+    "{cash(after.uncovered - before.uncovered)} not covered",
+    "{cash(after.deductibles() - before.deductibles())} deductible",
+    "{cash(after.share - before.share)} share",
+    "{cash(after.over_limit() - before.over_limit())} over the limit",
+  ]
+
+  paid = parts.filter(part => not part.starts_with("0.00"))
+  "Customer pays: {if paid.is_empty() { "nothing" } else { paid.join(" + ") }}"
+}
+
+fn left_over(plan: Plan, used: Ledger) -> Text {
+  deductible = "{cash(plan.yearly_deductible - used.yearly_deductible)} of the deductible"
+  match (plan.yearly_deductible, plan.yearly_limit.map(limit => cash(limit - used.paid))) {
+    (0, none) => "Nothing carries on to the next claim."
+    (_, none) => "Left for the year: {deductible}"
+    (0, some(limit)) => "Left for the year: {limit} of the limit"
+    (_, some(limit)) => "Left for the year: {deductible}, {limit} of the limit"
+  }
+}
+
+fn pick<T: Copy>(edit rng: Rng, choices: [T]) -> T { choices[rng.below(choices.size)] }
+
+// Amounts are a few of one unit, so that ties and exhausted limits are common at every size.
+fn random_plan(edit rng: Rng, take name: Text, unit: Int) -> Plan {
+  var covers = copy Peril.all
+  rng.shuffle(edit covers)
+  Plan {
+    name,
+    covers: copy covers[..pick(edit rng, [1, 2, 2, 3, 3])],
+    premium: rng.below(5) * unit,
+    claim_deductible: rng.below(3) * unit,
+    yearly_deductible: rng.below(4) * unit,
+    share: pick(edit rng, [0, 0, 0, 12_50, 33_33, 50_00, 100_00]),
+    claim_limit: if rng.below(3) == 0 { rng.below(6) * unit } else { none },
+    yearly_limit: if rng.below(2) == 0 { rng.below(12) * unit } else { none },
+  }
+}
+
+fn random_visit(edit rng: Rng) -> Visit {
+  // With the last, a year's losses can reach the trillion that's allowed.
+  unit = pick(edit rng, [1, 5_00, 100_00, 1_234_57, 25_000_000_000_00])
+  plans = List.filled_by(2 + rng.below(4), at => random_plan(edit rng, "P{at}", unit))
+  years = [2 + rng.below(3), 1, 0].map(count => List.filled_by(count, _ => {
+    Loss { peril: pick(edit rng, Peril.all), cents: rng.below(11) * unit }
+  }))
+
+  Visit { plans, years }
+}
+
+// Each of the methods below makes a choice in the model, and returns the keys that make it.
+
+fn move_in_list(edit rng: Rng, edit at: Int, count: Int) -> Text {
+  by = pick(edit rng, [-1, 1, 1, 2])
+  at = max(min(at + by, count - 1), 0)
+  (if by < 0 { up } else { down }).repeat(by.abs())
+}
+
+fn Visit.follow(edit self, before: [Plan]) {
+  name = before.get(@row)?.name
+  @row = @listed().find_where(plan => some(plan.name) == name) else 0
+}
+
+fn Visit.pick_year(edit self, edit rng: Rng) -> Text {
+  before = @listed()
+  (@year, @loss) = (pick(edit rng, [0, 0, 0, 1, 2]), 0)
+  @follow(before)
+  "y{home}{down.repeat(@year)}\r"
+}
+
+fn Visit.tick(edit self, edit rng: Rng) -> Text {
+  before = @listed()
+  offered = Set.of(@plans.flat_map(plan => plan.covers)).keys()
+  at = rng.below(offered.size)
+  if @ticked.find(offered[at]) is some(found) {
+    @ticked.remove(found)
+  } else {
+    @ticked.push(offered[at])
+  }
+
+  @follow(before)
+  "f{down.repeat(at)} \r"
+}
+
+fn browse_ranking(edit rng: Rng, edit visit: Visit, edit program: Program) {
+  for _ in 0..3 {
+    keys = match rng.below(5) {
+      0 => visit.pick_year(edit rng)
+      1 | 2 => visit.tick(edit rng)
+      else => move_in_list(edit rng, edit visit.row, visit.listed().size)
+    }
+
+    visit.check_ranking(program.press(keys))
+  }
+
+  if visit.listed().is_empty() { return visit.check_ranking(program.press("\r")) }
+
+  visit.check_policy(program.press("\r"))
+  browse_policy(edit rng, edit visit, edit program)
+  visit.check_ranking(program.press(escape))
+}
+
+fn browse_policy(edit rng: Rng, edit visit: Visit, edit program: Program) {
+  for _ in 0..2 {
+    keys = match rng.below(4) {
+      0 => visit.pick_year(edit rng)
+      else => move_in_list(edit rng, edit visit.loss, visit.losses().size)
+    }
+
+    visit.check_policy(program.press(keys))
+  }
+}
+
+test "every screen agrees with the model" (seed: u64) {
+  set_time_limit(120s)
+  var rng = random.new(seed), visit = random_visit(edit rng)
+  source = Catalog.read(model.policies_csv(visit.plans), model.claims_csv(visit.years))
+  var program = Program { state: App.new(source), session: ui.Session.new((140, 32)) }
+  visit.check_ranking(program.press(""))
+  for _ in 0..3 { browse_ranking(edit rng, edit visit, edit program) }
+}
