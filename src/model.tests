@@ -109,3 +109,50 @@ pub fn claims_csv(years: [List<Loss>]) -> Text {
 
   file
 }
+
+const trillion = 1_000_000_000_000_00
+
+// Every step that a chart can have. Fifty of the last make a trillion.
+fn all_steps() -> List<Int> {
+  List
+    .filled_by(13, n => Int.pow(10, n))
+    .flat_map(ten => [ten, 2 * ten, 5 * ten])
+    .filter(step => step * 50 <= trillion)
+}
+
+// The sizes that a chart has in view, and the one that its cursor is on.
+pub data Window { start: Int, step: Int, cursor: Int }
+
+pub fn Window.first(listed: [Plan], loss: Loss) -> Window {
+  finest = all_steps().first_where(step => {
+    step * 50 >= max(50_00, 2 * loss.cents)
+      and listed.all(plan => step * 50 >= 2 * (plan.claim_deductible + plan.yearly_deductible))
+  }) else trillion / 50
+
+  Window.around(loss.cents, finest)
+}
+
+fn Window.around(size: Int, step: Int) -> Window {
+  cursor = size - size % step
+  start = if size <= 50 * step { 0 } else { min(cursor - 25 * step, trillion - 50 * step) }
+  Window { start, step, cursor }
+}
+
+pub fn Window.size_at(self, at: Int) -> Int { @start + at * @step }
+
+pub fn Window.move_by(edit self, steps: Int) {
+  @cursor = (@cursor + steps * @step).clamp(0, trillion)
+  if not (@start <= @cursor <= @size_at(50)) { self = Window.around(@cursor, @step) }
+}
+
+pub fn Window.zoom_in(edit self) {
+  if all_steps().last_where(step => step < @step) is some(step) {
+    self = Window.around(@cursor, step)
+  }
+}
+
+pub fn Window.zoom_out(edit self) {
+  if all_steps().first_where(step => step > @step) is some(step) {
+    self = Window.around(@cursor, step)
+  }
+}

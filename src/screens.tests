@@ -4,11 +4,13 @@ import random { Rng }
 import extra/term_ui as ui
 import ./app { App }
 import ./catalog { Catalog }
-import ./model { Ledger, Loss, Peril, Plan, cash }
+import ./model { Ledger, Loss, Peril, Plan, Window, cash }
 import ./view
 
 const up = "\x1b[A"
 const down = "\x1b[B"
+const right = "\x1b[C"
+const left = "\x1b[D"
 const home = "\x1b[H"
 const escape = "\x1b"
 
@@ -16,7 +18,7 @@ const escape = "\x1b"
 type Program { state: App, session: ui.Session }
 
 // `text` and `selection` have no borders or padding.
-data Screen { text: Text, selection: Text }
+data Screen { cells: List<List<Char>>, text: Text, selection: Text }
 
 fn squeezed(text: Str) -> Text {
   var bare = "{text}"
@@ -28,7 +30,11 @@ fn Program.press(edit self, keys: Str) -> Screen {
   @session.send_keys(keys, uses_alt: false)
   frame =
     @session.render((edit provider) => with ui.View = edit provider { view.show(edit @state) })
-  Screen { text: squeezed(frame.text()), selection: squeezed(ui.highlighted_text(frame)) }
+  Screen {
+    cells: frame.text().lines().map(line => line.char_list()),
+    text: squeezed(frame.text()),
+    selection: squeezed(ui.highlighted_text(frame)),
+  }
 }
 
 // Expects these whole lines, one under another. An empty one stands for a rule or a blank row.
@@ -197,6 +203,98 @@ fn left_over(plan: Plan, used: Ledger) -> Text {
   }
 }
 
+// What each listed policy costs at each of the window's sizes.
+fn Visit.costs_across(self, window: Window) -> List<List<Int>> {
+  listed = @listed()
+  var losses = copy @losses()
+  List.filled_by(51, at => {
+    losses[@loss].cents = window.size_at(at)
+    listed.map(plan => plan.cost(losses))
+  })
+}
+
+data Stretch { from: Int, to: Int, winners: Text }
+
+fn Stretch.line(self) -> Text { "{cash(@from)} {cash(@to)} {@winners}" }
+
+fn Visit.stretches(self, window: Window) -> List<Stretch> {
+  listed = @listed()
+  var found = List<Stretch>()
+  for at, costs in @costs_across(window) {
+    var names = List<Text>()
+    for row, cost in costs {
+      if rank_of(cost, costs) == 1 { names.push(listed[row].name) }
+    }
+
+    winners = if names is [name] { name } else { "Tie of {names.size}: {names.join(", ")}" }
+    size = window.size_at(at)
+    if edit found.last() is some(last) and last.winners == winners {
+      last.to = size
+    } else {
+      found.push(Stretch { from: size, to: size, winners })
+    }
+  }
+
+  found
+}
+
+fn Visit.check_chart(self, window: Window, screen: Screen) {
+  @check_heading(screen)
+  listed = @listed()
+  across = @costs_across(window)
+  gaps = across.map(costs => costs[@row] - costs[rival_of(@row, costs)])
+  varied = @losses()[@loss]
+  sample = "{varied.peril.name}, {cash(varied.cents)} in the sample"
+  screen.expect_lines([
+    "When {listed[@row].name} wins",
+    summary(window, gaps),
+    "Steps of {cash(window.step)} in L{@loss} ({sample})",
+  ])
+
+  cursor = (window.cursor - window.start) / window.step
+  screen.expect_bars(gaps, cursor)
+  here = across[cursor]
+  outcome = "costs {cash(here[@row])}, rank {rank_of(here[@row], here)}"
+  screen.expect_lines(["At {cash(window.cursor)}: {outcome}, {versus(listed, @row, here)}"])
+  screen.expect_stretches(@stretches(window), window.cursor)
+}
+
+fn summary(window: Window, gaps: [Int]) -> Text {
+  least = gaps.sorted()[0]
+  closest = window.size_at(gaps.find(least) else panic("it's one of them"))
+  match (gaps.count(gap => gap < 0), gaps.count(gap => gap == 0)) {
+    (0, 0) => "Wins at none of these sizes. It's closest at {cash(closest)}, {cash(least)} behind."
+    (wins, 0) => "Wins at {wins} of these 51 sizes"
+    (wins, ties) => "Wins at {wins} of these 51 sizes, and ties at {ties}"
+  }
+}
+
+// Expects a bar above the line at each win, one below it at each loss, and no others.
+fn Screen.expect_bars(self, gaps: [Int], cursor: Int) {
+  zero = @text.lines().find_where(line => line.words().first() == "tie")
+    else panic("there's no line for ties")
+  first = @cells[zero].find_where(cell => cell is '─' | '=') else panic("the line is empty")
+  width = @cells[zero].count(cell => cell is '─' | '=') / gaps.size
+  marks = @cells.first_where(line => line.has('▲')) else panic("there's no cursor")
+  expect marks.find('▲') == first + cursor * width
+  for at, gap in gaps {
+    column = first + at * width
+    expect (@cells[zero - 1][column] is '█' | '▄') == (gap < 0)
+    expect (@cells[zero][column] == '=') == (gap == 0)
+    expect (@cells[zero + 1][column] is '█' | '▀') == (gap > 0)
+  }
+}
+
+// The table has room for five, and may have scrolled.
+fn Screen.expect_stretches(self, stretches: [Stretch], cursor: Int) {
+  lines = stretches.map(stretch => stretch.line())
+  expect @selection == lines[stretches.count(stretch => stretch.to < cursor)]
+
+  top = lines.find_where(line => @text.contains("\n{line}\n")) else panic("one is selected")
+  headings: List<Text> = ["From To Cheapest at these steps"]
+  @expect_lines(headings + lines[top..top + min(lines.size, 5)] + [""])
+}
+
 fn pick<T: Copy>(edit rng: Rng, choices: [T]) -> T { choices[rng.below(choices.size)] }
 
 // Amounts are a few of one unit, so that ties and exhausted limits are common at every size.
@@ -260,6 +358,38 @@ fn Visit.tick(edit self, edit rng: Rng) -> Text {
   "f{down.repeat(at)} \r"
 }
 
+fn Visit.first_window(self) -> Window { Window.first(@listed(), @losses()[@loss]) }
+
+fn Visit.change_chart(edit self, edit rng: Rng, edit window: Window) -> Text {
+  key = [left, right, "+", "-", up, down, "c"][rng.below(7)]
+
+  // Thirty presses take the cursor from the middle of a chart past its edge.
+  presses = if [up, down, "c"].has(key) { 1 } else { pick(edit rng, [1, 1, 3, 30]) }
+  for _ in 0..presses {
+    match key {
+      screens.left => window.move_by(-1)
+      screens.right => window.move_by(1)
+      screens.up => @jump(edit window, -1)
+      screens.down => @jump(edit window, 1)
+      "+" => window.zoom_in()
+      "-" => window.zoom_out()
+      else => {
+        @loss = (@loss + 1) % @losses().size
+        window = @first_window()
+      }
+    }
+  }
+
+  key.repeat(presses)
+}
+
+// Goes to the start of the next stretch or the one before, if there is one.
+fn Visit.jump(self, edit window: Window, by: Int) {
+  stretches = @stretches(window)
+  current = stretches.count(stretch => stretch.to < window.cursor)
+  if stretches.get(current + by) is some(stretch) { window.cursor = stretch.from }
+}
+
 fn browse_ranking(edit rng: Rng, edit visit: Visit, edit program: Program) {
   for _ in 0..3 {
     keys = match rng.below(5) {
@@ -287,6 +417,19 @@ fn browse_policy(edit rng: Rng, edit visit: Visit, edit program: Program) {
 
     visit.check_policy(program.press(keys))
   }
+
+  if visit.listed().size < 2 or visit.losses().is_empty() {
+    return visit.check_policy(program.press("\r"))
+  }
+
+  var window = visit.first_window()
+  visit.check_chart(window, program.press("\r"))
+  for _ in 0..5 {
+    keys = visit.change_chart(edit rng, edit window)
+    visit.check_chart(window, program.press(keys))
+  }
+
+  visit.check_policy(program.press(escape))
 }
 
 test "every screen agrees with the model" (seed: u64) {
