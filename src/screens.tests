@@ -17,12 +17,12 @@ const escape = "\x1b"
 // The program, on a screen that's large enough for any amount.
 type Program { state: App, session: ui.Session }
 
-// `text` and `selection` have no borders or padding.
+// `text` and `selection` have no borders, scroll bars or padding.
 data Screen { cells: List<List<Char>>, text: Text, selection: Text }
 
 fn squeezed(text: Str) -> Text {
   var bare = "{text}"
-  for border in "│─╭╮╰╯┌┐└┘├┤".chars { bare = bare.replace("{border}", " ") }
+  for border in "│┃─╭╮╰╯┌┐└┘├┤".chars { bare = bare.replace("{border}", " ") }
   bare.lines().map(line => line.words().list().join(" ")).join("\n")
 }
 
@@ -432,11 +432,52 @@ fn browse_policy(edit rng: Rng, edit visit: Visit, edit program: Program) {
   visit.check_policy(program.press(escape))
 }
 
-test "every screen agrees with the model" (seed: u64) {
-  set_time_limit(120s)
-  var rng = random.new(seed), visit = random_visit(edit rng)
-  source = Catalog.read(model.policies_csv(visit.plans), model.claims_csv(visit.years))
-  var program = Program { state: App.new(source), session: ui.Session.new((140, 32)) }
+fn Visit.start(self) -> Program {
+  source = Catalog.read(model.policies_csv(@plans), model.claims_csv(@years))
+  Program { state: App.new(source), session: ui.Session.new((140, 32)) }
+}
+
+fn browse(seed: u64) {
+  var rng = random.new(seed), visit = random_visit(edit rng), program = visit.start()
   visit.check_ranking(program.press(""))
   for _ in 0..3 { browse_ranking(edit rng, edit visit, edit program) }
+}
+
+test "every screen agrees with the model" (seed: u64) {
+  set_time_limit(120s)
+  browse(seed)
+}
+
+// Few seeds make a table that's too long to fit.
+test "a visit in which the table of ranges has a scroll bar" { browse(139) }
+
+test "a long table of ranges scrolls to every one of them" {
+  // Each costs more than the last and shares less, so each has its turn as the loss grows.
+  plans = List.filled_by(5, n => Plan {
+    name: "P{n}",
+    covers: [:fire],
+    premium: n * n * 100_00,
+    claim_deductible: 0,
+    yearly_deductible: 0,
+    share: 100_00 - n * 25_00,
+    claim_limit: none,
+    yearly_limit: none,
+  })
+
+  visit = Visit { plans, years: [[Loss { peril: :fire, cents: 1500_00 }]] }
+  var program = visit.start(), window = visit.first_window()
+  expect visit.stretches(window).size == 9
+  visit.check_chart(window, program.press("\r\r"))
+  for (key, by) in [(down, 1), (up, -1), (down, 1)] {
+    for _ in 0..9 {
+      visit.jump(edit window, by)
+      visit.check_chart(window, program.press(key))
+    }
+  }
+
+  // The table gets shorter while it's scrolled to its end.
+  for _ in 0..6 {
+    window.zoom_out()
+    visit.check_chart(window, program.press("-"))
+  }
 }
