@@ -1,6 +1,6 @@
-fn drawn(gaps: [Money], size: (Int, Int), cursor: Size) -> Text {
+fn drawn(gaps: [Money], size: (Int, Int), cursor: Size, start: Int = 0) -> Text {
   points = List.filled_by(gaps.size, at => Point {
-    size: Money.units(at * 100),
+    size: Money.units((start + at) * 100),
     total: gaps[at],
     rank: 1,
     rival: 1,
@@ -32,6 +32,13 @@ test "a win by a cent is seen beside the largest loss" {
     |loses by 1,000,000,000,000.00  █
     |                              ╵▲
     |                              0
+    """
+}
+
+test "every tenth size is written under its own bar" {
+  expect drawn([0; 21], (28, 5), 1, start: 990).lines().last_items(2).join("\n") == """
+    |    ╵▲        ╵         ╵
+    |   990      1,000     1,010
     """
 }
 

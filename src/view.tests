@@ -1,5 +1,5 @@
 // A Session runs the view with no terminal.
-import extra/tui { Frame }
+import extra/tui { Color, Frame }
 import ./catalog { Catalog }
 import ./samples
 
@@ -93,6 +93,13 @@ test "a filter ranks only the policies that have every ticked coverage" {
     2 Complete Burrow 648.00 240.58 888.58 +257.43
     3 Premier Tailwind 960.00 0.00 960.00 +328.85
     """)
+}
+
+test "the pickers show what's ticked, and each year's losses" {
+  coverages = screen_after("f {down}{down} ")
+  expect coverages.contains(each("[x] accident", "[ ] illness", "[x] dental", "[ ] wellness"))
+  expect screen_after("y").contains("Long illness 5 claims, 8,875.80 in losses")
+  expect screen_after("y").contains("No claims no losses")
 }
 
 test "unticking a coverage brings its policies back" {
@@ -222,6 +229,16 @@ test "the sizes in view follow the cursor past the edge" {
   expect screen_of(two_rivals(), "\r\r{right.repeat(36)}").contains("2,600.00 7,600.00 Lean")
 }
 
+test "a change of winner at the very last step has a range of its own" {
+  source = catalog_of("Lean,,0,fire,,,100,,\nFull,,50,fire,,,,,", "Y,,fire,1")
+  expect squeezed(ui.highlighted_text(frame_after(source, "\r\r{down}")))
+    == "50.00 50.00 Tie of 2: Lean, Full"
+}
+
+test "= zooms in too, so that it needs no Shift" {
+  expect screen_of(two_rivals(), "\r\r=").contains("Steps of 50.00 in Shed")
+}
+
 test "zooming finds a crossing to the cent, and stops at either end" {
   expect screen_of(two_rivals(), "\r\r{down}{"+".repeat(20)}").contains("""
     2,299.75 2,299.99 Capped
@@ -245,6 +262,27 @@ test "a chart leaves the sample year as it was" {
 test "there's no chart without a claim or a rival" {
   expect screen_after("y{end}\r\r\r").contains("This year has no claims")
   expect screen_of(catalog_of("A,,1,fire,,,,,", "Y,,fire,5"), "\r\r").contains("there's no rival")
+}
+
+// Returns the words of this color on each line that has any. It leaves out a chart's bars.
+fn words_in(frame: Frame, color: Color) -> List<Text> {
+  lines = frame.runs()
+    .map(runs => runs.filter(run => run.style.color == color).map(run => run.text).join(" "))
+  lines.map(line => squeezed(line)).filter(line => line.bytes.any(byte => byte.is_digit()))
+}
+
+test "every policy that shares the first rank is green, and no other" {
+  source = catalog_of("A,,1,fire,,,,,\nB,,1.01,fire,,,,,\nC,,1,fire,,,,,", "Quiet,,,")
+  expect words_in(frame_after(source, end), :green)
+    == ["=1 A 1.00 0.00 1.00 cheapest", "=1 C 1.00 0.00 1.00 cheapest"]
+}
+
+test "on a chart, only a win is green, a tie is yellow and a loss is red" {
+  frame = frame_after(two_rivals(), "\r\r{end}")
+  expect words_in(frame, :green) == ["300.00 2,200.00 Capped"]
+  expect words_in(frame, :yellow)
+    == ["200.00 200.00 Tie of 2: Capped, Lean", "2,300.00 2,300.00 Tie of 2: Capped, Lean"]
+  expect words_in(frame, :red) == ["At 2,400.00: costs 700.00, rank 2, 100.00 more than Lean"]
 }
 
 // A panic in the view fails this test.

@@ -68,3 +68,6 @@ expect terms(Policy {
   customer_percent: 12.5,
   claim_limit: 0,
 }) == "Deductible: 1.00 a claim and 2,000.00 a year · Customer's share: 12.5% · Limit: 0.00 a claim"
+
+expect terms(Policy { name: "A", yearly_deductible: 5, yearly_limit: 9 })
+  == "Deductible: 5.00 a year · Customer's share: 0% · Limit: 9.00 a year"
