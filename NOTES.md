@@ -24,6 +24,7 @@ The spec is a short brief. These are the readings that could change a ranking.
 - Ranks and rivals come from the listed policies alone. The filter doesn't remove any claims.
 - The selection follows its policy to another year or filter, and goes to the top if that policy is filtered out.
 - A chart tries 51 evenly spaced sizes, and says nothing about those between them. Its steps go 0.01, 0.02, 0.05, 0.10 and so on. The first is the finest that reaches 50, twice the claim and twice any listed policy's deductibles.
+- The cursor starts on the claim's own size, and keeps its size when the step changes. If that falls between two steps, it takes the lower.
 - Moving past a chart's edge brings further sizes into view.
 - A chart needs a claim and at least one other listed policy. It never changes the sample year.
 - Even a gap of a cent gets a bar. Wins and losses each get at least a row, so the two sides' scales can differ, and each is labeled.
@@ -31,3 +32,4 @@ The spec is a short brief. These are the readings that could change a ranking.
 - A claim's coverage that no loaded policy has counts as uncovered, and is named at the top of the screen in case it's misspelled.
 - An amount has at most two decimals, so `1.500` is refused and not guessed at. No amount, and no year's losses together, may pass 1,000,000,000,000, which keeps the arithmetic exact in 64 bits.
 - The first mistake in a file stops the program with exit code 1, as does a file with no policies or no years.
+- A byte that isn't UTF-8 is a mistake on its line, and its encoding isn't guessed at. That and a repeated heading are mistakes even in a column that's otherwise ignored.
