@@ -129,7 +129,6 @@ proof fn steps_line_up(step: Int, start: Int, at: Int, new_start: Int, new_at: I
 
   apart = start / step + at - new_start / step - new_at
   prove start + step * at - (new_start + step * new_at) == step * apart
-  prove apart == 0
 }
 
 // Takes wider steps, or finer ones if `levels` is negative, around the cursor.

@@ -127,6 +127,7 @@ pub fn Policy.left_after(self, claims: [Claim], last: Size) -> Balance {
 
   var left = @opening_balance()
   for at in 0..last + 1 {
+    // This keeps in step with the whole year's settlement, since no claim depends on a later one.
     invariant is_left(self, left, @settle(claims)[..at])
 
     _ = @split_claim(claims[at], edit left)

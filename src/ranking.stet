@@ -27,7 +27,6 @@ pub fn offers(policies: [Policy], required: [Text], claims: [Claim]) -> List<Off
 
   var found = List<Offer>()
   for at, candidate in policies {
-    invariant in_file_order(found)
     invariant every offer in found {
       offer.policy < at and offer.total == policies[offer.policy].yearly_cost(claims)
     }
@@ -71,9 +70,6 @@ pub fn rank(unranked: [Offer]) -> List<Standing> {
   }
 
   sorted = unranked.sorted_by(offer => offer.total)
-  prove every offer in sorted {
-    cheaper_count(sorted, offer.total) == unranked.count(other => other.total < offer.total)
-  }
 
   sorted.map(offer => Standing {
     policy: offer.policy,

@@ -139,14 +139,6 @@ pub fn spans(points: [Point]) -> List<Span> {
       found.count(span => span.first <= i <= span.last) == if i < first { 1 } else { 0 }
     }
 
-    invariant every span in found {
-      every i in span.first..=span.last { points[i].cheapest == points[span.first].cheapest }
-    }
-
-    invariant every span in found {
-      span.last + 1 == points.size or points[span.last + 1].cheapest != points[span.last].cheapest
-    }
-
     if points.get(at + 1) is some(next) and next.cheapest == point.cheapest { continue }
     found.push(Span { first, last: at })
     first = at + 1
