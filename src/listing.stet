@@ -30,7 +30,16 @@ pub fn Listing.new(
 
 pub fn Listing.year(self) -> read Year { @catalog.years[@year_index] }
 
-pub fn Listing.policy_at(self, row: Size) -> read Policy { @catalog.policies[@rows[row].policy] }
+pub fn Listing.policy_at(self, row: Size) -> read Policy {
+  require row < @rows.size
+
+  // A chart's claims find its policies and its year by these two methods, so they have to be the
+  // ones that were ranked.
+  claim result == @catalog.policies[@rows[row].policy]
+  claim result.yearly_cost(@year().claims) == @rows[row].total
+
+  @catalog.policies[@rows[row].policy]
+}
 
 pub fn Listing.is_tied(self, row: Size) -> Bool {
   require row < @rows.size
