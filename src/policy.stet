@@ -43,7 +43,8 @@ fn capped(amount: Amount, limit: Amount?) -> Amount {
   if limit is some(most) { min(amount, most) } else { amount }
 }
 
-fn Policy.split_claim(self, loss: Claim, edit left: Balance) -> Split {
+// Nearly all of a chart's time is spent here.
+inline fn Policy.split_claim(self, loss: Claim, edit left: Balance) -> Split {
   if not @covers.has(loss.coverage) { return Split { uncovered: loss.amount } }
 
   claim_deductible = min(loss.amount, @claim_deductible)
