@@ -58,6 +58,16 @@ test "a coverage matches whatever its case" {
   expect found.policies.map(offer => offer.yearly_cost(found.years[0].claims)) == [8, 8]
 }
 
+test "a coverage that was pasted with a no-break space still covers its claim" {
+  found = read_rows("A,,1,water\u{a0}damage,,,,,\nB,,2,water damage,,,,,", "Y,,water damage,900")
+  expect found.policies.map(offer => offer.yearly_cost(found.years[0].claims)) == [1, 2]
+}
+
+test "coverages on two lines of one cell aren't taken for one coverage" {
+  expect mistake_in("A,,1,\"fire\ntheft\",,,,,", one_claim)
+    == "policies 2: covers needs a semicolon between coverages, not a line break"
+}
+
 test "a mistake in a policy is reported with its line" {
   (rows, expected) = each(
     ("", "1: there are no policies"),
