@@ -68,6 +68,35 @@ test "coverages on two lines of one cell aren't taken for one coverage" {
     == "policies 2: covers needs a semicolon between coverages, not a line break"
 }
 
+// What web pages and word processors leave between words, and what they leave unseen anywhere.
+const spaces: [Str] = [" ", "  ", "\t", "\u{a0}", "\u{202f}", "\u{3000}"]
+const unseen: [Str] = ["", "\u{ad}", "\u{200b}", "\u{200e}", "\u{2060}", "\u{feff}"]
+
+test "names that read the same are the same, in every column that has one" {
+  var pieces: List<Text> = ["", " ", "o", "n", each(spaces), "c", "e", "\u{301}", " ", ""]
+  pieces[each(0..pieces.size)].add(each(unseen))
+  (plain, pasted) = ("on cé", pieces.join(""))
+
+  found =
+    read_rows("A,,1,{plain},,,,,\nB,,2,{pasted},,,,,", "{plain},,{plain},50\n{pasted},,{pasted},50")
+  expect found.coverages.size == 1 and found.years.map(year => year.claims.size) == [2]
+  expect found.policies.map(offer => offer.yearly_cost(found.years[0].claims)) == [1, 2]
+  expect mistake_in("{plain},{plain},1,fire,,,,,\n{pasted},{pasted},1,fire,,,,,", one_claim)
+    .starts_with("policies 3: this insurer already has")
+}
+
+test "names that read differently stay apart" {
+  found = read_rows("A,,1,on cé,,,,,", "Y,,{each("oncé", "on ce", "on-cé", "o ncé")},50")
+  expect found.policies[0].yearly_cost(found.years[0].claims) == 51
+}
+
+test "a line break in a list of coverages needs a semicolon beside it" {
+  line_break = each("\n", "\r\n", "\r", "\x0b", "\x0c", "\u{85}", "\u{2028}", "\u{2029}")
+  expect read_rows("A,,1,\"fire;{line_break}theft{line_break}\",,,,,", one_claim).coverages
+    == ["fire", "theft"]
+  expect mistake_in("A,,1,\"fire{line_break}theft\",,,,,", one_claim).ends_with("not a line break")
+}
+
 test "a mistake in a policy is reported with its line" {
   (rows, expected) = each(
     ("", "1: there are no policies"),
