@@ -28,7 +28,8 @@ The spec is a short brief. These are the readings that could change a ranking.
 - Moving past a chart's edge brings further sizes into view.
 - A chart needs a claim and at least one other listed policy. It never changes the sample year.
 - Even a gap of a cent gets a bar. Wins and losses each get at least a row, so the two sides' scales can differ, and each is labeled.
-- Names of columns, coverages, years, policies and insurers match whatever their case and surrounding spaces. One insurer can't have two policies of the same name.
+- Names of columns, coverages, years, policies and insurers match whatever their case, the spaces around them, the kind or number of spaces between their words, and any invisible characters. One insurer can't have two policies of the same name.
+- A comma or a line break inside one of a policy's coverages is a mistake, since it may have been meant as two.
 - A claim's coverage that no loaded policy has counts as uncovered, and is named at the top of the screen in case it's misspelled.
 - An amount has at most two decimals, so `1.500` is refused and not guessed at. No amount, and no year's losses together, may pass 1,000,000,000,000, which keeps the arithmetic exact in 64 bits.
 - The first mistake in a file stops the program with exit code 1, as does a file with no policies or no years.

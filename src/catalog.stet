@@ -2,7 +2,7 @@
 import unicode
 import ./money { Money, max_amount }
 import ./policy { Claim, Policy }
-import ./sheet { Mistake, Row }
+import ./sheet { Mistake, Row, name_key }
 
 pub data Year { name: Text, claims: List<Claim> = [] }
 
@@ -35,14 +35,14 @@ pub fn Catalog.read(policies_csv: [u8], claims_csv: [u8]) -> Catalog {
 type Spellings { by_key: Map<Text, Text> = Map() }
 
 fn Spellings.first(edit self, name: Str) -> Text {
-  @by_key.get_or_insert(unicode.name_key(name), "{unicode.trim(name)}")
+  @by_key.get_or_insert(name_key(name), "{unicode.trim(name)}")
 }
 
 fn read_policies(file: [u8], edit spellings: Spellings) -> List<Policy> {
   var policies = List<Policy>(), seen = Set<(Text, Text)>()
   sheet.each_row(file, policy_columns, row => {
     found = read_policy(row, edit spellings)
-    if not seen.add((unicode.name_key(found.name), unicode.name_key(found.insurer))) {
+    if not seen.add((name_key(found.name), name_key(found.insurer))) {
       fail row.mistake("this insurer already has a policy named {found.name}")
     }
 
@@ -53,11 +53,17 @@ fn read_policies(file: [u8], edit spellings: Spellings) -> List<Policy> {
   policies
 }
 
+fn is_line_break(char: Char) -> Bool { char is '\n'..='\r' | '\u{85}' | '\u{2028}' | '\u{2029}' }
+
 fn read_policy(row: Row, edit spellings: Spellings) -> Policy {
   var covers = List<Text>()
   for name in row.text("covers").split(';') {
     if name.has(',') {
       fail row.mistake("covers needs a semicolon between coverages, not a comma")
+    }
+
+    if unicode.trim(name).chars.any(char => is_line_break(char)) {
+      fail row.mistake("covers needs a semicolon between coverages, not a line break")
     }
 
     if not unicode.trim(name).is_empty() { covers.push_unique(spellings.first(name)) }
@@ -82,7 +88,7 @@ fn read_years(file: [u8], edit spellings: Spellings) -> List<Year> {
   var years = Map<Text, Year>(), totals = Map<Text, Money>()
   sheet.each_row(file, claim_columns, row => {
     name = row.filled_text("year")
-    key = unicode.name_key(name)
+    key = name_key(name)
     edit year = years.get_or_insert(key, Year { name })
     loss = read_claim(row, edit spellings) else return
 

@@ -7,6 +7,17 @@ pub data Mistake { line: Size, message: Text }
 
 pub type Row { line: Size, cells: Map<Text, Text> }
 
+// Names have the same key if they read the same. Text that's pasted from a web page or a document
+// often has a no-break space, or a character that can't be seen at all.
+pub fn name_key(name: Str) -> Text {
+  var visible = ""
+  for char in name.chars {
+    if not unicode.is_default_ignorable(char) { visible.push_char(char) }
+  }
+
+  unicode.name_key(unicode.words(visible).join(" "))
+}
+
 // Passes on each row that isn't blank, and fails with the file's first mistake, whether that's
 // found here or by `handle`. Every one of `columns` has to be there, so that a misspelled heading
 // can't pass for "no limit". Other columns are ignored.
@@ -35,7 +46,7 @@ fn not_utf8(line: Size) -> Mistake {
 
 fn read_rows(text: Str, columns: [Str], handle: fn(Row) fails Mistake) {
   var reader = csv.named_reader(text, ',')
-  reader.rename_columns(name => unicode.name_key(name))
+  reader.rename_columns(name => name_key(name))
   for column in columns {
     if not reader.names.any(name => name == column) {
       fail Mistake { line: reader.line, message: "there's no column named {column}" }
