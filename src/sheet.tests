@@ -24,6 +24,10 @@ test "a missing column, a repeated one and a ragged row are mistakes" {
   expect rows("name,cost\na,1\nb,1,200\n", ["name"]) fails Mistake { line: 3, .. }
 }
 
+test "ignored columns may have the same heading" {
+  expect mistake_in(each("name,notes,notes\na,b,c\n", "name, , \na,,\n")) is none
+}
+
 test "a byte that isn't UTF-8 is reported with its line, wherever it is" {
   // Each # stands for the byte E9.
   (text, line) = each(
