@@ -28,6 +28,20 @@ test "ignored columns may have the same heading" {
   expect mistake_in(each("name,notes,notes\na,b,c\n", "name, , \na,,\n")) is none
 }
 
+const headings: [Str] = ["name", " NAME", "notes", "Notes", "", " "]
+
+test "a file is read exactly when its column is there once and its rows are whole" {
+  chosen: List<Str> = [each(headings), each(headings), each(headings)]
+  cells = List.filled_by(each(2..=4), at => "cell {at}")
+  file = "{chosen.join(",")}\n{cells.join(",")}\n"
+
+  match [0, 1, 2].filter(at => chosen[at] is "name" | " NAME") {
+    [at] if cells.size == 3 => expect rows(file, ["name"])[0].text("name") == cells[at]
+    [_] => expect mistake_in(file)?.line == 2
+    else => expect mistake_in(file)?.line == 1
+  }
+}
+
 test "a byte that isn't UTF-8 is reported with its line, wherever it is" {
   // Each # stands for the byte E9.
   (text, line) = each(
