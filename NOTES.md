@@ -33,4 +33,4 @@ The spec is a short brief. These are the readings that could change a ranking.
 - A claim's coverage that no loaded policy has counts as uncovered, and is named at the top of the screen in case it's misspelled.
 - An amount has at most two decimals, so `1.500` is refused and not guessed at. No amount, and no year's losses together, may pass 1,000,000,000,000, which keeps the arithmetic exact in 64 bits.
 - The first mistake in a file stops the program with exit code 1, as does a file with no policies or no years.
-- A byte that isn't UTF-8 is a mistake on its line, and its encoding isn't guessed at. That and a repeated heading are mistakes even in a column that's otherwise ignored.
+- A byte that isn't UTF-8 is a mistake on its line, and its encoding isn't guessed at. That holds even in a column that's otherwise ignored.

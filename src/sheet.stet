@@ -45,22 +45,29 @@ fn not_utf8(line: Size) -> Mistake {
 }
 
 fn read_rows(text: Str, columns: [Str], handle: fn(Row) fails Mistake) {
-  var reader = csv.named_reader(text, ',')
-  reader.rename_columns(name => name_key(name))
-  for column in columns {
-    if not reader.names.any(name => name == column) {
-      fail Mistake { line: reader.line, message: "there's no column named {column}" }
-    }
-  }
+  var reader = csv.reader(text, ',')
+  headings = if reader.next() { reader.row.map(name => name_key(name)) } else { List<Text>() }
+  places = columns.map(column => find_column(headings, column, reader.line))
 
   while reader.next() {
-    var cells = Map<Text, Text>()
-    for column in columns {
-      cells[column] = unicode.trim(reader.get(column) else panic("the heading was checked"))
+    if reader.row.size != headings.size {
+      fail csv.ParseError { line: reader.line, kind: :wrong_cell_count }
     }
+
+    var cells = Map<Text, Text>()
+    for at, column in columns { cells[column] = unicode.trim(reader.row[places[at]]) }
 
     if cells.any((_, cell) => not cell.is_empty()) { handle(Row { line: reader.line, cells }) }
   }
+}
+
+fn find_column(headings: [Text], column: Str, line: Size) -> Size {
+  if headings.count(heading => heading == column) > 1 {
+    fail Mistake { line, message: "more than one column is named {column}" }
+  }
+
+  headings.find_where(heading => heading == column)
+    else fail Mistake { line, message: "there's no column named {column}" }
 }
 
 pub fn Row.mistake(self, take message: Text) -> Mistake { Mistake { line: @line, message } }
