@@ -27,6 +27,15 @@ test "q quits, and the terminal is put back" {
   expect Stdout.out.contains("Everyday")
 }
 
+test "Escape and a key that arrives with it are two keys" {
+  run_as_written()
+  Stdin.after(1s, "\r")
+  Stdin.after(2s, "\x1by")
+  Stdin.after(3s, "\x1bq")
+  Stdin.after(9s, "\x03")  // This ends the test if the q is lost.
+  expect main() == 0 and Stdout.out.contains("Sample year")
+}
+
 test "Ctrl-C isn't a success" {
   run_as_written()
   Stdin.after(1s, "\x03")
