@@ -76,6 +76,13 @@ test "Escape leaves the year as it was" {
   expect screen_after("y{down}{escape}") == screen_after("")
 }
 
+test "q quits while a picker is open" {
+  var state = App.new(samples.pet_insurance()), session = ui.Session.new((80, 24))
+  session.send_keys(each("fq", "yq"))
+  _ = render(edit session, edit state)
+  expect session.has_quit()
+}
+
 test "equal totals are shown with a shared rank" {
   expect screen_after("y{end}\r").contains("""
     4 Per Visit Fetchwell 348.00 0.00 348.00 +252.00
