@@ -83,6 +83,25 @@ test "q quits while a picker is open" {
   expect session.has_quit()
 }
 
+// Sends one of the keys or clicks that the last frame listens for, other than q.
+fn send_choice(edit session: ui.Session, choice: u8) {
+  events = session.active_events().filter(event => event is not :key(:char('q'), _))
+  session.send_event(events[choice % events.size])
+}
+
+test "q quits from wherever the other keys lead" (choices: [u8; 12]) {
+  var state = App.new(samples.pet_insurance()), session = ui.Session.new((80, 24))
+  for choice in choices {
+    _ = render(edit session, edit state)
+    expect not session.has_quit()
+    send_choice(edit session, choice)
+  }
+
+  session.send_keys("q")
+  _ = render(edit session, edit state)
+  expect session.has_quit()
+}
+
 test "equal totals are shown with a shared rank" {
   expect screen_after("y{end}\r").contains("""
     4 Per Visit Fetchwell 348.00 0.00 348.00 +252.00
@@ -303,8 +322,7 @@ test "any keys and clicks work on a screen of any size" (choices: List<u8>, colu
     var state = App.new(source), session = ui.Session.new((Int(columns), Int(rows % 50)))
     _ = render(edit session, edit state)
     for choice in choices.first_items(40) {
-      events = session.active_events().filter(event => event is not :key(:char('q'), _))
-      session.send_event(events[choice % events.size])
+      send_choice(edit session, choice)
       expect not render(edit session, edit state).text().contains("\x1b")
     }
   }
