@@ -31,6 +31,7 @@ fn pick_year(edit state: App, cursor: Size) {
     }
 
     if ui.is_pressed(:escape, help: "cancel") { state.picker = none }
+    if ui.is_pressed(:char('q'), help: "quit") { ui.quit() }
   })
 }
 
@@ -48,5 +49,6 @@ fn pick_coverages(edit state: App, cursor: Size) {
 
     if ui.is_pressed(:char(' '), help: "tick or untick") { state.toggle_coverage(coverages[row]) }
     if ui.is_pressed(:enter, help: "done") or ui.is_pressed(:escape) { state.picker = none }
+    if ui.is_pressed(:char('q'), help: "quit") { ui.quit() }
   })
 }
