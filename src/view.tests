@@ -240,6 +240,16 @@ test "a policy that never wins is told where it comes closest" {
     .contains("Wins at none of these sizes. It's closest at 200.00, 700.00 behind.")
 }
 
+test "a win in the sample isn't hidden by steps that pass over it" {
+  source = catalog_of(
+    "Lean,,100,fire,,500,,,\nCapped,,300,fire,,,,,1500\nSteep,,50,fire,,50000,,,",
+    "Y,Shed,fire,1000",
+  )
+
+  expect screen_of(source, "\r").contains("Rank 1 of 3: 300.00 less than Lean")
+  expect screen_of(source, "\r\r").contains("Wins at none of these sizes, but wins in the sample\n")
+}
+
 test "the cursor moves by a step, or to the next change of winner" {
   (keys, expected) = each(
     (right, "At 1,600.00: costs 300.00, rank 1, 300.00 less than Lean"),
