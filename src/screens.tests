@@ -245,9 +245,10 @@ fn Visit.check_chart(self, window: Window, screen: Screen) {
   gaps = across.map(costs => costs[@row] - costs[rival_of(@row, costs)])
   varied = @losses()[@loss]
   sample = "{varied.peril.name}, {cash(varied.cents)} in the sample"
+  ranked = listed.map(plan => plan.cost(@losses()))
   screen.expect_lines([
     "When {listed[@row].name} wins",
-    summary(window, gaps),
+    summary(window, gaps, ranked[@row] - ranked[rival_of(@row, ranked)]),
     "Steps of {cash(window.step)} in L{@loss} ({sample})",
   ])
 
@@ -259,10 +260,15 @@ fn Visit.check_chart(self, window: Window, screen: Screen) {
   screen.expect_stretches(@stretches(window), window.cursor)
 }
 
-fn summary(window: Window, gaps: [Int]) -> Text {
+// A chart never makes a policy out to be worse than the ranking has found it.
+fn summary(window: Window, gaps: [Int], ranked_gap: Int) -> Text {
   least = gaps.sorted()[0]
   closest = window.size_at(gaps.find(least) else panic("it's one of them"))
   match (gaps.count(gap => gap < 0), gaps.count(gap => gap == 0)) {
+    (0, 0) if ranked_gap < 0 => "Wins at none of these sizes, but wins in the sample"
+    (0, 0) if ranked_gap == 0 => "Wins at none of these sizes, but ties in the sample"
+    (0, ties) if ranked_gap < 0 =>
+      "Wins at 0 of these 51 sizes, and ties at {ties}, but wins in the sample"
     (0, 0) => "Wins at none of these sizes. It's closest at {cash(closest)}, {cash(least)} behind."
     (wins, 0) => "Wins at {wins} of these 51 sizes"
     (wins, ties) => "Wins at {wins} of these 51 sizes, and ties at {ties}"
@@ -480,4 +486,29 @@ test "a long table of ranges scrolls to every one of them" {
     window.zoom_out()
     visit.check_chart(window, program.press("-"))
   }
+}
+
+test "a chart's summary agrees with the ranking, wherever the claim falls between two steps" {
+  bare = Plan {
+    name: "",
+    covers: [:fire],
+    premium: 0,
+    claim_deductible: 0,
+    yearly_deductible: 0,
+    share: 0,
+    claim_limit: none,
+    yearly_limit: none,
+  }
+
+  // P2 makes the steps 2,000. P1 starts to win after 200, and loses, ties or wins at 2,000.
+  plans: List<Plan> = [
+    Plan { ..bare, name: "P0", premium: 100_00, yearly_deductible: 500_00 },
+    Plan { ..bare, name: "P1", premium: 300_00, yearly_limit: each(1500_00, 1700_00, 1900_00) },
+    Plan { ..bare, name: "P2", premium: 150_00, yearly_deductible: 50_000_00 },
+  ]
+
+  loss = Loss { peril: :fire, cents: each(0..=10) * 200_00 }
+  visit = Visit { plans, years: [[loss]], row: each(0..3) }
+  var program = visit.start()
+  visit.check_chart(visit.first_window(), program.press("{down.repeat(visit.row)}\r\r"))
 }
