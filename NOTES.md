@@ -23,7 +23,7 @@ The spec is a short brief. These are the readings that could change a ranking.
 - After a shared rank, the next is skipped, as in 1, 2, 2, 4. Tied policies keep the file's order.
 - Ranks and rivals come from the listed policies alone. The filter doesn't remove any claims.
 - The selection follows its policy to another year or filter, and goes to the top if that policy is filtered out.
-- A chart tries 51 evenly spaced sizes, and says nothing about those between them. Its steps go 0.01, 0.02, 0.05, 0.10 and so on. The first is the finest that reaches 50, twice the claim and twice any listed policy's deductibles.
+- A chart tries 51 evenly spaced sizes, and says nothing about those between them, except for a win or a tie in the sample that no step matches. Its steps go 0.01, 0.02, 0.05, 0.10 and so on. The first is the finest that reaches 50, twice the claim and twice any listed policy's deductibles.
 - The cursor starts on the claim's own size, and keeps its size when the step changes. If that falls between two steps, it takes the lower.
 - Moving past a chart's edge brings further sizes into view.
 - A chart needs a claim and at least one other listed policy. It never changes the sample year.

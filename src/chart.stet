@@ -173,6 +173,26 @@ pub fn Chart.tally(self) -> Tally {
   }
 }
 
+pub type Outcome = wins | ties
+
+// Returns how the policy does in the sample itself, if no step does as well. The claim's own size
+// may be between two steps, or out of view.
+pub fn Chart.missed_outcome(self) -> Outcome? {
+  require @own < @listing.rows.size
+
+  spec ranked = @listing.rows.map(row => row.total)
+  claim (result is some(:wins)) == (beats_all(ranked, @own) and @tally().wins == 0)
+  claim (result is some(:ties))
+    == (is_lowest(ranked, @own)
+      and not beats_all(ranked, @own)
+      and @tally().wins + @tally().ties == 0)
+
+  Tally { wins, ties, .. } = @tally()
+  if wins > 0 or @listing.rows[@own].total > @listing.rows[0].total { return none }
+  if not @listing.is_tied(@own) { return :wins }
+  if ties == 0 { :ties } else { none }
+}
+
 // The table of ranges names the policies of each span's first point. They're the cheapest at every
 // step of that span, and no other policy is.
 pub proof fn a_range_names_its_winners(shown: Chart, span: Span, at: Position, row: Size) {

@@ -48,11 +48,13 @@ fn caption(shown: Chart) -> Text {
 fn summary(shown: Chart) -> Text {
   points = shown.points
   Tally { wins, ties, best } = shown.tally()
+  missed = shown.missed_outcome().map(outcome => ", but {outcome.name} in the sample")
   if ties > 0 {
-    return "Wins at {wins} of these {points.size} sizes, and ties at {ties}"
+    return "Wins at {wins} of these {points.size} sizes, and ties at {ties}{missed else ""}"
   }
 
   if wins > 0 { return "Wins at {wins} of these {points.size} sizes" }
+  if missed is some(caveat) { return "Wins at none of these sizes{caveat}" }
 
   closest = points[best]
   "Wins at none of these sizes. It's closest at {cash(closest.size)}, {cash(closest.gap())} behind."
