@@ -194,6 +194,25 @@ test "losses in the millions are shown in full" {
     """)
 }
 
+test "long names don't cut an amount short" {
+  source = catalog_of(
+    "Homeowners Comprehensive,,9000,fire,,,,,\nHouseholders Essentials,,900,fire,,,10,,500000",
+    "Y,House burns down after lightning strike,fire,1800000",
+  )
+
+  expect screen_of(source, "\r").contains("Yearly cost 9,000.00 1,300,900.00 -1,291,900.00")
+  expect screen_of(source, "\r\r").contains("(fire, 1,800,000.00 in the sample)")
+}
+
+test "large amounts leave room for the names and the totals in the ranking" {
+  source = catalog_of(
+    "Depot,,125000000000,fire,,,,,0\nFull,,250000000000,fire,,,,,",
+    "Y,,fire,900000000000",
+  )
+
+  expect screen_of(source, "").contains("2 Depot 1,025,000,000,000.00 +775,000,000,000.00")
+}
+
 test "a small terminal still shows the claims" {
   var state = App.new(samples.pet_insurance()), session = ui.Session.new((70, 14))
   session.send_keys(open_classic)
