@@ -1,0 +1,111 @@
+// Checks that an 80 by 24 terminal shows what matters in full, however long the names and amounts
+// are. Whether those amounts are right is for screens.tests.
+import random { Rng }
+import extra/term_ui as ui
+import ./app { App }
+import ./catalog { Catalog, Year }
+import ./chart { Chart }
+import ./money { Amount, Money }
+import ./policy { Claim, Policy }
+import ./view
+import ./wording { cash }
+
+// It has no digits, so that any word on the screen that has one is a number.
+fn random_name(edit rng: Rng, start: Str) -> Text {
+  "{start}{[" and so on", " 保险"][rng.below(2)].repeat([0, 1, 2, 6][rng.below(4)])}"
+}
+
+fn random_amount(edit rng: Rng, most_digits: Int) -> Amount {
+  Money.units(rng.below(Int.pow(10, most_digits - [0, 0, 1, 3][rng.below(4)]) + 1))
+}
+
+// Every policy has the first coverage, and none has the second.
+fn random_catalog(edit rng: Rng) -> Catalog {
+  digits = 4 + rng.below(11)
+  coverages = [random_name(edit rng, "fire"), random_name(edit rng, "mold")]
+  policies = ["Alder", "Birch", "Cedar"].map(name => Policy {
+    name: random_name(edit rng, name),
+    insurer: random_name(edit rng, "Acme"),
+    premium: random_amount(edit rng, digits),
+    covers: [coverages[0]],
+    claim_deductible: random_amount(edit rng, digits - 1),
+    yearly_deductible: random_amount(edit rng, digits - rng.below(2)),
+    customer_percent: 33.33,
+    claim_limit: random_amount(edit rng, digits),
+    yearly_limit: random_amount(edit rng, digits),
+  })
+
+  claims = List.filled_by(3, at => Claim {
+    coverage: coverages[if at == 2 { rng.below(2) } else { 0 }],
+    amount: Money.units(random_amount(edit rng, digits).units / 3),
+    description: random_name(edit rng, "Shed"),
+  })
+
+  year = Year { name: random_name(edit rng, "Year"), claims }
+  Catalog { policies, coverages: [coverages[0]], years: [year] }
+}
+
+data Screen { text: Text, selection: Text }
+
+fn press(edit session: ui.Session, edit state: App, keys: Str) -> Screen {
+  session.send_keys(keys, uses_alt: false)
+  frame = session.render((edit provider) => with ui.View = edit provider { view.show(edit state) })
+  text = frame.text()
+  expect text.words().filter(word => word.contains("…") and word.bytes.any(b => b.is_digit())) == []
+  expect_amounts(text, [state.listing.year().claims.sum(loss => loss.amount)])
+  Screen { text, selection: ui.highlighted_text(frame) }
+}
+
+fn expect_amounts(text: Str, amounts: [Money]) {
+  for amount in amounts { expect text.contains(cash(amount.abs())) }
+}
+
+fn Screen.check_ranking(self, state: App) {
+  (listed, row) = (state.listing, state.selected)
+  expect @selection.contains(listed.policy_at(row).name.first_bytes(5))
+  expect_amounts(@selection, [listed.rows[row].total])
+  if listed.rows[row].rank > 1 {
+    expect_amounts(@selection, [listed.rows[row].total - listed.rows[0].total])
+  }
+}
+
+fn Screen.check_policy(self, state: App) {
+  offer = state.listing.policy_at(state.selected)
+  claims = state.listing.year().claims
+  split = offer.settle(claims)[state.selected_claim]
+  expect_amounts(@selection, [claims[state.selected_claim].amount, split.insurer, split.customer()])
+
+  left = offer.left_after(claims, state.selected_claim)
+  parts: List<Money> = [split.deductible(), split.share, split.over_limit, left.deductible]
+  expect_amounts(@text, parts.filter(part => part > 0))
+  expect_amounts(@text, [left.limit else panic("each policy has one")])
+}
+
+fn Screen.check_chart(self, shown: Chart) {
+  point = shown.point()
+  sample = shown.listing.year().claims[shown.varied].amount
+  expect_amounts(@text, [shown.sizes.step, sample, point.size, point.total])
+  if point.gap() != 0 { expect_amounts(@text, [point.gap()]) }
+
+  best = shown.points[shown.tally().best]
+  if best.gap() > 0 and shown.missed_outcome() is none {
+    expect_amounts(@text, [best.size, best.gap()])
+  }
+
+  expect @text.contains("▲")
+}
+
+test "80 by 24 is room enough" (seed: u64) {
+  set_time_limit(120s)
+  var rng = random.new(seed)
+  var state = App.new(random_catalog(edit rng)), session = ui.Session.new((80, 24))
+  (state.selected, state.selected_claim) = (rng.below(3), rng.below(3))
+
+  ranking = press(edit session, edit state, ["", "f \r"][rng.below(2)])
+  ranking.check_ranking(state)
+  opened = press(edit session, edit state, "\r")
+  opened.check_policy(state)
+  charted = press(edit session, edit state, "\r")
+  :chart(shown) = state.screen else panic("there's a claim and a rival")
+  charted.check_chart(shown)
+}
