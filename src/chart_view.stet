@@ -5,7 +5,7 @@ import ./app { App }
 import ./chart { Chart, Tally }
 import ./plot
 import ./sweep { Span }
-import ./wording { cash }
+import ./wording { cash, shortened }
 
 // A longer list scrolls.
 const max_span_rows = 5
@@ -25,8 +25,11 @@ pub fn show(edit state: App) {
 fn show_chart(edit shown: Chart) {
   name = wording.full_name(shown.listing.policy_at(shown.own))
   ui.panel("When {name} wins", height: :fill, padding: (1, 0), () => {
-    ui.label(summary(shown), style: wording.strong)
-    ui.label(caption(shown), style: wording.muted)
+    ui.text(summary(shown), style: wording.strong)
+    ui.with_size(
+      height: :fixed(1),
+      (room, _) => ui.label(caption(shown, room), style: wording.muted),
+    )
     ui.canvas((edit frame) => plot.draw(edit frame, shown.points, shown.cursor))
     ui.text(readout(shown), style: wording.gap_style(shown.point().gap()))
     ui.separator()
@@ -39,10 +42,15 @@ fn show_chart(edit shown: Chart) {
   if ui.is_pressed(:char('-'), help: "out") { shown.widen(1) }
 }
 
-fn caption(shown: Chart) -> Text {
+// If it's too long, the names are cut short and not the amounts.
+fn caption(shown: Chart, room: Size) -> Text {
   loss = shown.listing.year().claims[shown.varied]
-  sample = "{loss.coverage}, {cash(loss.amount)} in the sample"
-  "Steps of {cash(shown.sizes.step)} in {loss.description} ({sample})"
+  start = "Steps of {cash(shown.sizes.step)} in "
+  end = ", {cash(loss.amount)} in the sample)"
+  spare = room - start.size - " (".size - end.size
+  coverage = shortened(loss.coverage, max(spare / 2, spare - tui.display_width(loss.description)))
+  description = shortened(loss.description, spare - tui.display_width(coverage))
+  "{start}{description} ({coverage}{end}"
 }
 
 fn summary(shown: Chart) -> Text {

@@ -13,6 +13,8 @@ const rows_for_everything = 19
 // This is as wide as the largest total.
 const max_name_width = 20
 
+const column_gap = 3
+
 table Column  | title: Str       | width: ui.Length | align: ui.Align {
   description | "Claim"          | :weighted(3)     | :left
   coverage    | "Coverage"       | :weighted(2)     | :left
@@ -28,16 +30,16 @@ pub fn show(edit state: App) {
     wording.full_name(offer),
     height: :fill,
     padding: (1, 0),
-    () => ui.with_size((_, rows) => {
+    () => ui.with_size((room, rows) => {
       ui.label(verdict(listed, state.selected), style: wording.strong)
       if rows >= rows_for_everything {
         ui.label("Covers {offer.covers.join(", ")}", style: wording.muted)
         ui.text(wording.terms(offer), style: wording.muted)
-        causes_table(listed, state.selected)
+        causes_table(listed, state.selected, room)
       }
 
       ui.separator()
-      state.selected_claim = show_claims(offer, listed.year().claims, state.selected_claim)
+      state.selected_claim = show_claims(offer, listed.year().claims, state.selected_claim, room)
     }),
   )
 
@@ -76,26 +78,27 @@ fn Cause.amount(self, cost: Breakdown) -> Money {
 
 // Sets the policy's cost beside its best rival's, leaving out any cause that costs neither
 // anything.
-fn causes_table(listed: Listing, row: Size) {
+fn causes_table(listed: Listing, row: Size, room: Size) {
   var compared: List<Size> = [row]
   if listed.best_rival(row) is some(rival) { compared.push(rival) }
   costs = compared.map(at => listed.policy_at(at).breakdown(listed.year().claims))
   causes = Cause.all.filter(cause => cause is :total or costs.any(cost => cause.amount(cost) > 0))
+  narrowed = width_beside_difference(costs, room)
 
-  ui.row(gap: 3, () => {
+  ui.row(gap: column_gap, () => {
     ui.column(width: :fit, () => {
       ui.label("")
       for cause in causes { ui.label(cause.title) }
     })
 
     for at, cost in costs {
-      ui.column(width: :at_most(max_name_width), () => {
+      ui.column(width: :at_most(narrowed else max_name_width), () => {
         ui.label(listed.policy_at(compared[at]).name, style: wording.strong, align: :right)
         for cause in causes { ui.label(cash(cause.amount(cost)), align: :right) }
       })
     }
 
-    if costs is [own, theirs] {
+    if narrowed is not none and costs is [own, theirs] {
       ui.column(width: :fit, () => {
         ui.label("Difference", style: wording.strong, align: :right)
         for cause in causes {
@@ -107,8 +110,18 @@ fn causes_table(listed: Listing, row: Size) {
   })
 }
 
+// Returns how wide each policy's column can be, or none if the difference has to be left out. A
+// name can be cut short, but an amount can't.
+fn width_beside_difference(costs: [Breakdown], room: Size) -> Size? {
+  title_width = try Cause.all.map(cause => cause.title.size).max()
+  amount_width = try costs.map(cost => cash(cost.total()).size).max()
+  difference_width = max("Difference".size, "+".size + amount_width)
+  width = (room - title_width - difference_width - 3 * column_gap) / 2
+  if width < amount_width { none } else { min(width, max_name_width) }
+}
+
 // Returns the claim that's now selected.
-fn show_claims(offer: Policy, claims: [Claim], selected: Size) -> Size {
+fn show_claims(offer: Policy, claims: [Claim], selected: Size, room: Size) -> Size {
   if claims.is_empty() {
     ui.text("This year has no claims, so only the premium counts.")
     return 0
@@ -118,7 +131,8 @@ fn show_claims(offer: Policy, claims: [Claim], selected: Size) -> Size {
   row = claims_table(claims, splits, selected)
   ui.separator()
   ui.text("Customer pays: {customer_parts(splits[row])}")
-  ui.label(carried_over(offer, offer.left_after(claims, row)))
+  carried = carried_over(offer, offer.left_after(claims, row))
+  ui.label(if carried.size <= room { carried } else { carried.replace(" of the ", " ") })
   row
 }
 

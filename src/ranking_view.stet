@@ -5,14 +5,17 @@ import ./app { App }
 import ./listing { Listing }
 import ./wording { cash, signed }
 
-table Column | title: Str     | width: ui.Length | align: ui.Align {
-  rank       | "Rank"         | :fit             | :right
-  policy     | "Policy"       | :weighted(3)     | :left
-  insurer    | "Insurer"      | :weighted(2)     | :left
-  premium    | " Premium"     | :fit             | :right
-  claims     | " On claims"   | :fit             | :right
-  total      | " Yearly cost" | :fit             | :right
-  behind     | " vs. best"    | :fit             | :right
+// Together, the policy and its insurer need about this many columns to be recognized.
+const least_names_width = 18
+
+table Column | title: Str     | align: ui.Align {
+  rank       | "Rank"         | :right
+  policy     | "Policy"       | :left
+  insurer    | "Insurer"      | :left
+  premium    | " Premium"     | :right
+  claims     | " On claims"   | :right
+  total      | " Yearly cost" | :right
+  behind     | " vs. best"    | :right
 }
 
 pub fn show(edit state: App) {
@@ -24,7 +27,7 @@ pub fn show(edit state: App) {
       return ui.text("No policy covers all of those. Press f to change the filter.")
     }
 
-    state.selected = ranking_table(listed, state.selected)
+    ui.with_size((room, _) => { state.selected = ranking_table(listed, state.selected, room) })
     offer = listed.policy_at(state.selected)
     ui.separator()
     ui.label("{wording.full_name(offer)} covers {offer.covers.join(", ")}")
@@ -36,13 +39,39 @@ pub fn show(edit state: App) {
   if ui.is_pressed(:char('y'), help: "year") { state.picker = :year(listed.year_index) }
 }
 
-fn ranking_table(listed: Listing, selected: Size) -> Size {
-  columns = Column.all.map(c => ui.TableColumn { title: c.title, width: c.width, align: c.align })
+fn ranking_table(listed: Listing, selected: Size, room: Size) -> Size {
+  shown = columns_that_fit(listed, room)
+  columns =
+    shown.map(c => ui.TableColumn { title: c.title, width: c.width(listed), align: c.align })
   ui.table_list("ranking", columns, listed.rows.size, selected, (row, at) => {
-    column = Column.all[at]
+    column = shown[at]
     style = if listed.rows[row].rank == 1 { wording.winning } else { Style {} }
     ui.label(cell(listed, row, column), style: style, align: column.align)
   })
+}
+
+// The two parts of the cost give way to the names and the totals.
+fn columns_that_fit(listed: Listing, room: Size) -> List<Column> {
+  // Each column has a space or the scroll bar after it.
+  needed = Column.all.sum(column => if column.width(listed) is :fixed(n) { n + 1 } else { 1 })
+  Column.all.filter(
+    column => needed + least_names_width <= room or column is not :premium | :claims
+  )
+}
+
+// A column of numbers is as wide as its largest.
+fn Column.width(self, listed: Listing) -> ui.Length {
+  policies = listed.catalog.policies
+  largest = match self {
+    :policy => return :weighted(3)
+    :insurer => return :weighted(2)
+    :premium => listed.rows.find_max_by(row => policies[row.policy].premium)
+    :claims => listed.rows.find_max_by(row => row.total - policies[row.policy].premium)
+    :rank => return :fixed(max(@title.size, "={listed.rows.size}".size))
+    :total | :behind => Size.of(listed.rows.size - 1)
+  }
+
+  :fixed(max(@title.size, cell(listed, largest else panic("the table has rows"), self).size))
 }
 
 fn cell(listed: Listing, row: Size, column: Column) -> Text {

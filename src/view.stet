@@ -22,7 +22,12 @@ pub fn show(edit state: App) {
 }
 
 fn heading(listed: Listing) {
-  ui.label(" {listed.year().name}: {wording.losses(listed.year())}", style: wording.strong)
+  ui.with_size(height: :fixed(1), (room, _) => {
+    losses = ": {wording.losses(listed.year())}"
+    name = wording.shortened(listed.year().name, room - 1 - losses.size)
+    ui.label(" {name}{losses}", style: wording.strong)
+  })
+
   if not listed.required.is_empty() { ui.label(" Must cover: {listed.required.join(", ")}") }
 
   // Such a loss may be meant, but a misspelled coverage looks just the same.
