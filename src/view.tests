@@ -213,6 +213,20 @@ test "large amounts leave room for the names and the totals in the ranking" {
   expect screen_of(source, "").contains("2 Depot 1,025,000,000,000.00 +775,000,000,000.00")
 }
 
+test "a filter and a warning don't take the causes off the screen" {
+  source = catalog_of("A,,1,fire,,,,,\nB,,2,fire,,,,,", "Y,,mold,5")
+  expect screen_of(source, "f \r\r").contains("Not covered 5.00 5.00 0.00")
+  expect screen_of(source, "f \r\r").contains("Deductible: none")
+}
+
+test "terms that wrap don't take the claims off the screen" {
+  source = catalog_of("A,,1,fire,1000,2500,12.5,250000,1000000", "Y,,fire,420000\nY,,mold,3000")
+
+  var state = App.new(source), session = ui.Session.new((44, 24))
+  session.send_keys("\r")
+  expect ui.highlighted_text(render(edit session, edit state)).contains("250,000")
+}
+
 test "a small terminal still shows the claims" {
   var state = App.new(samples.pet_insurance()), session = ui.Session.new((70, 14))
   session.send_keys(open_classic)
