@@ -2,6 +2,7 @@
 // are. Whether those amounts are right is for screens.tests.
 import random { Rng }
 import extra/term_ui as ui
+import extra/tui { Frame }
 import ./app { App }
 import ./catalog { Catalog, Year }
 import ./chart { Chart }
@@ -45,11 +46,15 @@ fn random_catalog(edit rng: Rng) -> Catalog {
   Catalog { policies, coverages: [coverages[0]], years: [year] }
 }
 
+fn render(edit session: ui.Session, edit state: App) -> Frame {
+  session.render((edit provider) => with ui.View = edit provider { view.show(edit state) })
+}
+
 data Screen { text: Text, selection: Text }
 
 fn press(edit session: ui.Session, edit state: App, keys: Str) -> Screen {
   session.send_keys(keys, uses_alt: false)
-  frame = session.render((edit provider) => with ui.View = edit provider { view.show(edit state) })
+  frame = render(edit session, edit state)
   text = frame.text()
   expect text.words().filter(word => word.contains("…") and word.bytes.any(b => b.is_digit())) == []
   expect_amounts(text, [state.listing.year().claims.sum(loss => loss.amount)])
@@ -79,6 +84,13 @@ fn Screen.check_policy(self, state: App) {
   parts: List<Money> = [split.deductible(), split.share, split.over_limit, left.deductible]
   expect_amounts(@text, parts.filter(part => part > 0))
   expect_amounts(@text, [left.limit else panic("each policy has one")])
+
+  rival = state.listing.best_rival(state.selected) else panic("three are listed")
+  for row in [state.selected, rival] {
+    cost = state.listing.policy_at(row).breakdown(claims)
+    causes = [cost.premium, cost.deductible, cost.share, cost.over_limit, cost.uncovered]
+    expect_amounts(@text, causes.filter(cause => cause > 0) + [cost.total()])
+  }
 }
 
 fn Screen.check_chart(self, shown: Chart) {
@@ -95,9 +107,7 @@ fn Screen.check_chart(self, shown: Chart) {
   expect @text.contains("▲")
 }
 
-test "80 by 24 is room enough" (seed: u64) {
-  set_time_limit(120s)
-  var rng = random.new(seed)
+fn check_screens(edit rng: Rng) {
   var state = App.new(random_catalog(edit rng)), session = ui.Session.new((80, 24))
   (state.selected, state.selected_claim) = (rng.below(3), rng.below(3))
 
@@ -108,4 +118,23 @@ test "80 by 24 is room enough" (seed: u64) {
   charted = press(edit session, edit state, "\r")
   :chart(shown) = state.screen else panic("there's a claim and a rival")
   charted.check_chart(shown)
+}
+
+test "80 by 24 is room enough" (seed: u64) {
+  set_time_limit(120s)
+  var rng = random.new(seed)
+  for _ in 0..10 { check_screens(edit rng) }
+}
+
+test "the terms and the causes never push the selected claim out of view" (seed: u64) {
+  set_time_limit(120s)
+  var rng = random.new(seed)
+  var state = App.new(random_catalog(edit rng)), session = ui.Session.new((80, 24))
+  session.send_keys("f \r\r")
+  for columns in [40, 41 + rng.below(60)] {
+    for rows in 18..30 {
+      session.resize((columns, rows))
+      expect not ui.highlighted_text(render(edit session, edit state)).is_blank()
+    }
+  }
 }
