@@ -29,6 +29,7 @@ The spec is a short brief. These are the readings that could change a ranking.
 - A chart needs a claim and at least one other listed policy. It never changes the sample year.
 - Even a gap of a cent gets a bar. Wins and losses each get at least a row, so the two sides' scales can differ, and each is labeled.
 - If the terminal is too narrow, names are cut short first. Then the ranking leaves out the premium and the cost on claims, the causes leave out the difference, and a chart draws only the bars around its cursor.
+- If it's too short, a policy's screen leaves out the terms, and then the causes, to keep the claims in view.
 - Names of columns, coverages, years, policies and insurers match whatever their case, the spaces around them, the kind or number of spaces between their words, and any invisible characters. One insurer can't have two policies of the same name.
 - A comma or a line break inside one of a policy's coverages is a mistake, since it may have been meant as two.
 - A claim's coverage that no loaded policy has counts as uncovered, and is named at the top of the screen in case it's misspelled.

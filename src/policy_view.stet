@@ -7,8 +7,8 @@ import ./money { Money }
 import ./policy { Balance, Breakdown, Claim, Policy, Split }
 import ./wording { cash, signed }
 
-// With less room than this, the terms and the causes are left out so that the claims can be seen.
-const rows_for_everything = 19
+// Two rules, the headings, a claim, up to three rows on what the customer pays, and what's left.
+const rows_for_claims = 8
 
 // This is as wide as the largest total.
 const max_name_width = 20
@@ -32,12 +32,7 @@ pub fn show(edit state: App) {
     padding: (1, 0),
     () => ui.with_size((room, rows) => {
       ui.label(verdict(listed, state.selected), style: wording.strong)
-      if rows >= rows_for_everything {
-        ui.label("Covers {offer.covers.join(", ")}", style: wording.muted)
-        ui.text(wording.terms(offer), style: wording.muted)
-        causes_table(listed, state.selected, room)
-      }
-
+      explain(listed, state.selected, room, spare_rows: rows - 1 - rows_for_claims)
       ui.separator()
       state.selected_claim = show_claims(offer, listed.year().claims, state.selected_claim, room)
     }),
@@ -76,13 +71,28 @@ fn Cause.amount(self, cost: Breakdown) -> Money {
   }
 }
 
-// Sets the policy's cost beside its best rival's, leaving out any cause that costs neither
-// anything.
-fn causes_table(listed: Listing, row: Size, room: Size) {
+// Shows the policy's terms and the causes of its cost, leaving out any cause that costs neither it
+// nor its best rival anything. If rows are short the terms go first, since the ranking has them
+// too.
+fn explain(listed: Listing, row: Size, room: Size, spare_rows: Int) {
   var compared: List<Size> = [row]
   if listed.best_rival(row) is some(rival) { compared.push(rival) }
   costs = compared.map(at => listed.policy_at(at).breakdown(listed.year().claims))
   causes = Cause.all.filter(cause => cause is :total or costs.any(cost => cause.amount(cost) > 0))
+  rows_for_terms = spare_rows - 1 - causes.size
+  if rows_for_terms < 0 { return }
+
+  offer = listed.policy_at(row)
+  terms = wording.terms(offer)
+  if 1 + tui.wrap([tui.Run { text: terms }], room).size <= rows_for_terms {
+    ui.label("Covers {offer.covers.join(", ")}", style: wording.muted)
+    ui.text(terms, style: wording.muted)
+  }
+
+  causes_table(causes, compared.map(at => listed.policy_at(at).name), costs, room)
+}
+
+fn causes_table(causes: [Cause], names: [Text], costs: [Breakdown], room: Size) {
   narrowed = width_beside_difference(costs, room)
 
   ui.row(gap: column_gap, () => {
@@ -93,7 +103,7 @@ fn causes_table(listed: Listing, row: Size, room: Size) {
 
     for at, cost in costs {
       ui.column(width: :at_most(narrowed else max_name_width), () => {
-        ui.label(listed.policy_at(compared[at]).name, style: wording.strong, align: :right)
+        ui.label(names[at], style: wording.strong, align: :right)
         for cause in causes { ui.label(cash(cause.amount(cost)), align: :right) }
       })
     }
