@@ -227,6 +227,12 @@ test "terms that wrap don't take the claims off the screen" {
   expect ui.highlighted_text(render(edit session, edit state)).contains("250,000")
 }
 
+test "two insurers' policies of the same name can be told apart in the causes" {
+  source = catalog_of("Standard,North,1,fire,,,,,\nStandard,South,2,fire,,,,,", "Quiet,,,")
+  expect screen_of(source, "{down}\r")
+    .contains("This policy Best rival Difference\nPremium 2.00 1.00 +1.00")
+}
+
 test "a small terminal still shows the claims" {
   var state = App.new(samples.pet_insurance()), session = ui.Session.new((70, 14))
   session.send_keys(open_classic)
