@@ -138,3 +138,21 @@ test "the terms and the causes never push the selected claim out of view" (seed:
     }
   }
 }
+
+test "the two columns of causes never have the same heading" {
+  stem = "Plan{"x".repeat(each(0..20))}"
+  premium = Money.units(Int.pow(10, each(2, 8, 14)))
+  policies = [stem, "{stem}{each("", "y", "\u{200b}")}"].map(name => Policy {
+    name: "{name}z",
+    premium,
+    covers: ["fire"],
+  })
+
+  var state = App.new(Catalog { policies, coverages: ["fire"], years: [Year { name: "Quiet" }] })
+  var session = ui.Session.new((80, 24))
+
+  lines = press(edit session, edit state, "\r").text.lines().map(line => "{line}")
+  first_cause = lines.find_where(line => line.contains("Premium")) else panic("there's a premium")
+  headings = lines[first_cause - 1].replace("\u{200b}", "").words().map(word => "{word}")
+  expect headings[1] != headings[2]
+}
