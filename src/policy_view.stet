@@ -5,6 +5,7 @@ import ./app { App }
 import ./listing { Listing }
 import ./money { Money }
 import ./policy { Balance, Breakdown, Claim, Policy, Split }
+import ./sheet { name_key }
 import ./wording { cash, signed }
 
 // Two rules, the headings, a claim, up to three rows on what the customer pays, and what's left.
@@ -94,6 +95,7 @@ fn explain(listed: Listing, row: Size, room: Size, spare_rows: Int) {
 
 fn causes_table(causes: [Cause], names: [Text], costs: [Breakdown], room: Size) {
   narrowed = width_beside_difference(costs, room)
+  headings = distinct_headings(names, narrowed else max_name_width)
 
   ui.row(gap: column_gap, () => {
     ui.column(width: :fit, () => {
@@ -102,8 +104,8 @@ fn causes_table(causes: [Cause], names: [Text], costs: [Breakdown], room: Size) 
     })
 
     for at, cost in costs {
-      ui.column(width: :at_most(narrowed else max_name_width), () => {
-        ui.label(names[at], style: wording.strong, align: :right)
+      ui.column(width: :fit, () => {
+        ui.label(headings[at], style: wording.strong, align: :right)
         for cause in causes { ui.label(cash(cause.amount(cost)), align: :right) }
       })
     }
@@ -118,6 +120,16 @@ fn causes_table(causes: [Cause], names: [Text], costs: [Breakdown], room: Size) 
       })
     }
   })
+}
+
+// Two insurers may use the same name, and two long names may start alike.
+fn distinct_headings(names: [Text], width: Size) -> List<Text> {
+  short = names.map(name => wording.shortened(name, width))
+  if short is [own, theirs] and name_key(own) == name_key(theirs) {
+    return ["This policy", "Best rival"].map(role => wording.shortened(role, width))
+  }
+
+  short
 }
 
 // Returns how wide each policy's column can be, or none if the difference has to be left out. A
