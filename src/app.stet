@@ -42,6 +42,13 @@ pub fn App.open_chart(edit self) {
   claim self == App { ..old self, screen: @screen }
   claim if @can_chart() { @charts_selection() } else { @screen == old @screen }
 
+  // No chart is withheld when there's a claim and a rival, whatever `can_chart` says.
+  claim if @selected_claim < @listing.year().claims.size
+      and @selected < @listing.rows.size
+      and @listing.best_rival(@selected) is not none {
+    @charts_selection()
+  }
+
   if @can_chart() {
     @screen = :chart(Chart.new(@listing, @selected, @selected_claim))
   }
@@ -50,6 +57,10 @@ pub fn App.open_chart(edit self) {
 pub fn App.chart_next_claim(edit self) {
   claim @listing == old @listing and @selected == old @selected
   claim if @can_chart() { @charts_selection() }
+
+  spec next = old @selected_claim + 1
+  claim if next < @listing.year().claims.size { @selected_claim == next }
+  claim if next == @listing.year().claims.size { @selected_claim == 0 }
 
   @selected_claim = (@selected_claim + 1) % @listing.year().claims.size
   @open_chart()
