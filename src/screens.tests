@@ -90,6 +90,14 @@ fn Visit.check_heading(self, screen: Screen) {
     lines.push("Must cover: {@ticked.map(peril => peril.name).join(", ")}")
   }
 
+  perils = Set.of(@losses().map(loss => loss.peril)).keys()
+  unknown = perils.filter(peril => @plans.all(plan => not plan.covers.has(peril)))
+  if unknown.is_empty() {
+    expect not screen.text.contains("No loaded policy")
+  } else {
+    lines.push("No loaded policy covers: {unknown.map(peril => peril.name).join(", ")}")
+  }
+
   screen.expect_lines(lines)
 }
 

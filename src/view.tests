@@ -72,6 +72,11 @@ test "another year ranks the policies again, and the selection follows its polic
   expect selection_after("y{down}\r") == "8 Everyday Northpaw 420.00 3,060.00 3,480.00 +2,520.00"
 }
 
+test "the picker opens on the chosen year, from either screen" {
+  keys = "y{down}\r{each("", "\r")}"
+  expect screen_after("{keys}y\r") == screen_after(keys)
+}
+
 test "Escape leaves the year as it was" {
   expect screen_after("y{down}{escape}") == screen_after("")
 }
@@ -332,6 +337,20 @@ test "the selected claim is the one that's varied, and c goes round them all" {
 
 test "a chart leaves the sample year as it was" {
   expect screen_after("\r\r{right}-{escape}{escape}") == screen_after("")
+}
+
+// A chart keeps its own copy of the listing, which a new key for a picker could leave behind.
+test "whichever key is pressed on a chart, its rivals are the policies still listed" {
+  var state = App.new(samples.pet_insurance()), session = ui.Session.new((80, 24))
+  session.send_keys("\r\r")
+  _ = render(edit session, edit state)
+  session.send_event(each(session.active_events()))
+  session.send_keys(each("", " ", "{down}\r"))
+  _ = render(edit session, edit state)
+  if state.screen is :chart(shown) {
+    expect shown.listing == state.listing
+    expect (shown.own, shown.varied) == (state.selected, state.selected_claim)
+  }
 }
 
 test "there's no chart without a claim or a rival" {
