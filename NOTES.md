@@ -1,12 +1,15 @@
 # Notes
 
 ## Open questions about the spec
-The spec is a short brief. These are the readings that could change a ranking.
+The spec is a short brief. These are the readings that could change a ranking, or what an insurer is told.
 
 - **In what order do a policy's terms apply?** Here the deductible comes off first, the rest is shared, and a payout limit then caps what the insurer pays. Some insurers apply the limit to the loss instead.
 - **Can a policy have both a per-claim and a yearly deductible, or both kinds of limit?** Here it can. The per-claim deductible comes off first, and doesn't count toward the yearly one.
 - **Does a tie beat the others?** Here it doesn't. It's shown as a tie.
 - **Does a filter of several coverages ask for all of them or any?** Here it asks for all.
+- **Should a chart find the exact sizes at which the winner changes?** Here it tries fixed steps, so it can miss a win that's narrower than one. A single rival with a deductible of 50,000 makes the first step 2,000, even for a claim of 140, until the user zooms in. The first step could go by the claim alone.
+- **Is a `customer_percent` of `0.2` a fifth of a percent?** Here it is, though a spreadsheet may write 20% that way. A value under 1 could be refused unless it has a % sign.
+- **Is there a fixed list of coverages?** Here there isn't. So a policy's misspelled `ilness` is a coverage of its own, and its illness claims count in full, with no warning if another policy has that coverage. With a list, it could be refused.
 
 ## Rules that must always hold
 1. What the customer pays and what the insurer pays add up to each claim, to the cent, and neither is negative.
