@@ -59,6 +59,8 @@ pub fn Chart.new(take listed: Frozen<Listing>, own: Size, varied: Size) -> Chart
   for row in 0..listed.rows.size {
     invariant reach >= size and reach >= least_reach
     invariant every done in 0..row { reach.units >= deductibles(listed.policy_at(done)) }
+
+    // It reaches no further than it has to, which is why no finer step would do.
     invariant reach == max(size, least_reach)
       or any done in 0..row { reach.units == deductibles(listed.policy_at(done)) }
 

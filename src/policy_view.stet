@@ -73,8 +73,8 @@ fn Cause.amount(self, cost: Breakdown) -> Money {
 }
 
 // Shows the policy's terms and the causes of its cost, leaving out any cause that costs neither it
-// nor its best rival anything. If rows are short the terms go first, since the ranking has them
-// too.
+// nor its best rival anything. If there are too few rows, the terms are dropped before the causes,
+// since the ranking shows them too.
 fn explain(listed: Listing, row: Size, room: Size, spare_rows: Int) {
   var compared: List<Size> = [row]
   if listed.best_rival(row) is some(rival) { compared.push(rival) }
