@@ -1,15 +1,7 @@
 # Notes
 
 ## Open questions about the spec
-The spec is a short brief. These are the readings that could change a ranking, or what an insurer is told.
-
-- **In what order do a policy's terms apply?** Here the deductible comes off first, the rest is shared, and a payout limit then caps what the insurer pays. Some insurers apply the limit to the loss instead.
-- **Can a policy have both a per-claim and a yearly deductible, or both kinds of limit?** Here it can. The per-claim deductible comes off first, and doesn't count toward the yearly one.
-- **Does a tie beat the others?** Here it doesn't. It's shown as a tie.
-- **Does a filter of several coverages ask for all of them or any?** Here it asks for all.
-- **Should a chart find the exact sizes at which the winner changes?** Here it tries fixed steps, so it can miss a win that's narrower than one. A single rival with a deductible of 50,000 makes the first step 2,000, even for a claim of 140, until the user zooms in. The first step could go by the claim alone.
-- **Is a `customer_percent` of `0.2` a fifth of a percent?** Here it is, though a spreadsheet may write 20% that way. A value under 1 could be refused unless it has a % sign.
-- **Is there a fixed list of coverages?** Here there isn't. So a policy's misspelled `ilness` is a coverage of its own, and its illness claims count in full, with no warning if another policy has that coverage. With a list, it could be refused.
+None.
 
 ## Rules that must always hold
 1. What the customer pays and what the insurer pays add up to each claim, to the cent, and neither is negative.
@@ -19,14 +11,22 @@ The spec is a short brief. These are the readings that could change a ranking, o
 5. The list has every policy that has the chosen coverages, and no other.
 6. The chart says that a policy wins at a claim size only if it costs less there than every other policy that's still listed.
 7. A row or a number that can't be read is reported with its line, and never turns into a price.
+8. A percentage between 0 and 1 that has no % sign never turns into a price.
+9. The warning "No sample claim needs" lists exactly the loaded coverages that no claim in any sample year needs, and changes no cost or rank.
+10. If a policy wins at some sizes of a candidate step and not at others, its chart opens showing a win.
 
 ## Other rules
+- The deductible comes off first, the rest is shared, and a payout limit then caps what the insurer pays.
+- A policy can have per-claim and yearly terms together. The per-claim deductible comes off first, and doesn't count toward the yearly one.
+- A tie isn't a win, and a filter needs every ticked coverage.
 - The customer's percentage is rounded to the nearest cent on each claim, with half a cent going up. The insurer gets the rest.
 - A policy's terms are the same for all of its coverages.
 - After a shared rank, the next is skipped, as in 1, 2, 2, 4. Tied policies keep the file's order.
 - Ranks and rivals come from the listed policies alone. The filter doesn't remove any claims.
 - The selection follows its policy to another year or filter, and goes to the top if that policy is filtered out.
-- A chart tries 51 evenly spaced sizes, and says nothing about those between them, except for a win or a tie in the sample that no step matches. Its steps go 0.01, 0.02, 0.05, 0.10 and so on. The first is the finest that reaches 50, twice the claim and twice any listed policy's deductibles.
+- A chart tries 51 evenly spaced sizes, and says nothing about those between them, except for a win or a tie in the sample that no step matches. Its steps go 0.01, 0.02, 0.05, 0.10 and so on.
+- A chart's first step, also after `c`, is one of ten candidates: the finest step that reaches 50 and twice the claim, and the next nine, or as many as there are. It's the one whose 51 sizes from 0 have the most neighboring pairs in which the policy wins at just one size, and the finest of several.
+- If no candidate has such a pair, the first step is the finest that reaches 50, twice the claim and twice any listed policy's deductibles, or else the widest.
 - The cursor starts on the claim's own size, and keeps its size when the step changes. If that falls between two steps, it takes the lower.
 - Moving past a chart's edge brings further sizes into view.
 - A chart needs a claim and at least one other listed policy. It never changes the sample year.
@@ -36,6 +36,8 @@ The spec is a short brief. These are the readings that could change a ranking, o
 - Names of columns, coverages, years, policies and insurers match whatever their case, the spaces around them, the kind or number of spaces between their words, and any invisible characters. One insurer can't have two policies of the same name.
 - A comma or a line break inside one of a policy's coverages is a mistake, since it may have been meant as two.
 - A claim's coverage that no loaded policy has counts as uncovered, and is named at the top of the screen in case it's misspelled.
+- There's no fixed list of coverages, and no guessing at spelling. The ranking screen, and no other, names the coverages that no sample claim needs, on a line of their own, whatever the year and the filter. Each is named once, as it's first spelled. Those that the fewest policies have come first, and equal counts go by first appearance in the file.
+- A `customer_percent` above 0 and below 1 is a mistake unless it ends in a % sign. The message quotes it and asks for the sign, even if it has another fault, as `0.125` and `.2` do.
 - An amount has at most two decimals, so `1.500` is refused and not guessed at. No amount, and no year's losses together, may pass 1,000,000,000,000, which keeps the arithmetic exact in 64 bits.
 - The first mistake in a file stops the program with exit code 1, as does a file with no policies or no years.
 - A byte that isn't UTF-8 is a mistake on its line, and its encoding isn't guessed at. That holds even in a column that's otherwise ignored.
