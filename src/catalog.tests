@@ -42,6 +42,12 @@ test "blank terms mean no deductible, no share and no limit" {
     == [Policy { name: "Basic", insurer: "Acme", premium: 100, covers: ["fire"] }]
 }
 
+test "a share under 1% is priced if it has its sign, and a bare 1 is 1%" {
+  (share, cost) = each(("0.2%", "102.00"), ("1", "110.00"), ("0.00", "100.00"))
+  found = read_rows("A,,100,illness,,,{share},,", "Y,,illness,1000")
+  expect found.policies[0].yearly_cost(found.years[0].claims).text() == cost
+}
+
 test "a year gathers its claims in the file's order, and may have none" {
   years = read_rows(one_policy, "B,,fire,3\nQuiet,,,\nA,,fire,2\nb,Shed,fire,1").years
   expect years.map(year => year.name) == ["B", "Quiet", "A"]

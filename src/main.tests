@@ -72,6 +72,18 @@ test "an é from an older spreadsheet is reported with its file and line" {
   expect main() == 1 and Log.lines == ["policy-wins: {name}, line {line}: {message}"]
 }
 
+test "a percentage that's written as a fraction stops the program" {
+  run_as_written()
+  share = each("0.2", "0.99")
+  Fs.files["policies.csv"] =
+    concat([samples.policies_csv.lines()[0], "\nA,,100,illness,,,{share},,"])
+  Fs.files["claims.csv"] = concat([samples.claims_csv.lines()[0], "\nY,,illness,1000"])
+  advice = "which may be a fraction, so write the percentage with a % sign"
+  expect main() == 1
+  expect Log.lines
+    == ["policy-wins: policies.csv, line 2: customer_percent is \"{share}\", {advice}"]
+}
+
 test "a file of claims isn't taken for the policies" {
   run_as_written()
   Fs.files["policies.csv"] = copy samples.claims_csv.bytes

@@ -106,17 +106,35 @@ pub fn Row.optional_amount(self, column: Str) -> Amount? {
   if @text(column).is_empty() { none } else { @amount(column) }
 }
 
-// A blank cell is 0, and the % sign is optional.
+// A blank cell is 0. The % sign is needed only between 0 and 1, since a spreadsheet may export 20%
+// as 0.2.
 pub fn Row.percent(self, column: Str) -> Percent {
+  claim if succeeds { result == 0 or result >= 1 or @text(column).ends_with("%") }
+
   cell = @text(column)
   if cell.is_empty() { return 0 }
 
   digits = cell.trim_suffix("%")
   if is_plain_number(digits)
       and Hundredths.read(digits) is some(number)
-      and Percent.of(number) is some(percent) {
+      and Percent.of(number) is some(percent)
+      and (cell.ends_with("%") or not (0 < percent < 1)) {
     return percent
   }
 
+  if is_fraction(cell) {
+    fail @mistake(
+      "{column} is \"{cell}\", which may be a fraction, so write the percentage with a % sign"
+    )
+  }
+
   fail @mistake("{column} is \"{cell}\", but has to be from 0 to 100, with at most two decimals")
+}
+
+// True of a bare number between 0 and 1 with any number of decimals, such as 0.125 for 12.5%.
+fn is_fraction(cell: Str) -> Bool {
+  (whole, some(decimals)) = cell.cut('.') else return false
+  whole.bytes.all(byte => byte == '0')
+    and is_digits(decimals)
+    and decimals.bytes.any(byte => byte != '0')
 }

@@ -85,6 +85,23 @@ test "a percentage is from 0 to 100" {
   expect row_with(each("100.01", "-1", "%", "33.333")).percent("x") fails Mistake { line: 2, .. }
 }
 
+fn mistake_in_percent(cell: Str) -> Mistake? {
+  _ = row_with(cell).percent("x") catch mistake { return mistake }
+  none
+}
+
+test "a percentage between 0 and 1 needs its sign" {
+  cell = each("0.01", "0.2", "0.20", "00.5", "0.99", "0.125", "0.001", ".2")
+  message = "x is \"{cell}\", which may be a fraction, so write the percentage with a % sign"
+  expect mistake_in_percent(cell) == Mistake { line: 2, message }
+}
+
+test "no other bad percentage is told to add a sign" {
+  cell = each("0.125%", "0.2%%", "0.2 %", "%0.2", "-0.2", "0.000", "1.125", "0.", "100.01")
+  message = "x is \"{cell}\", but has to be from 0 to 100, with at most two decimals"
+  expect mistake_in_percent(cell) == Mistake { line: 2, message }
+}
+
 // Reads a number a character at a time, as README.md and NOTES.md describe it.
 fn plain_hundredths(cell: Str) -> Int? {
   var value = 0, next_worth: Int? = none
@@ -105,6 +122,10 @@ fn plain_hundredths(cell: Str) -> Int? {
   value
 }
 
+fn percent_in(cell: Str) -> Int? {
+  some(row_with(cell).percent("x").units) catch Mistake { line: 2, .. } { none }
+}
+
 test "every short cell is read as the number that it spells, or else refused" {
   var cells: List<Text> = [""]
   for _ in 0..5 {
@@ -112,9 +133,9 @@ test "every short cell is read as the number that it spells, or else refused" {
     for cell in cells {
       expected = plain_hundredths(cell)
       amount: Int? = some(row_with(cell).amount("x").units) catch Mistake { line: 2, .. } { none }
-      percent: Int? = some(row_with(cell).percent("x").units) catch Mistake { line: 2, .. } { none }
       expect amount == expected
-      expect percent == if expected is some(n) and n <= 100_00 { expected } else { none }
+      expect percent_in("{cell}%") == if expected is some(0..=100_00) { expected } else { none }
+      expect percent_in(cell) == if expected is some(0 | 1_00..=100_00) { expected } else { none }
     }
   }
 }
