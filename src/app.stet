@@ -12,6 +12,8 @@ pub type Picker = year(Size) | coverage(Size)
 pub data App {
   // The state is copied for each key, so anything large is frozen.
   listing: Frozen<Listing>,
+  // These depend on the files alone, so they're found just once.
+  unneeded_coverages: Frozen<List<Text>>,
   // A row of the listing, or 0 if that's empty.
   selected: Size = 0,
   // One of the year's claims, or 0 if it has none.
@@ -21,7 +23,8 @@ pub data App {
 }
 
 pub fn App.new(take source: Catalog) -> App {
-  App { listing: Frozen.of(Listing.new(Frozen.of(source), [], 0)) }
+  unneeded_coverages = Frozen.of(source.unneeded_coverages())
+  App { listing: Frozen.of(Listing.new(Frozen.of(source), [], 0)), unneeded_coverages }
 }
 
 pub fn App.open_policy(edit self) {

@@ -72,6 +72,18 @@ pub fn ranked(plans: [Plan], ticked: [Peril], losses: [Loss]) -> List<Plan> {
   rows
 }
 
+pub fn unneeded(plans: [Plan], years: [List<Loss>]) -> List<Peril> {
+  var found = List<Peril>()
+  for holders in 1..=plans.size {
+    for peril in plans.flat_map(plan => plan.covers) {
+      if years.any(losses => losses.any(loss => loss.peril == peril)) { continue }
+      if plans.count(plan => plan.covers.has(peril)) == holders { found.push_unique(peril) }
+    }
+  }
+
+  found
+}
+
 pub fn cash(cents: Int) -> Text { "{(cents / 100).with_commas()}.{(cents % 100).zero_pad(2)}" }
 
 fn cell(cents: Int?) -> Text {

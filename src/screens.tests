@@ -76,7 +76,8 @@ fn versus(listed: [Plan], row: Int, costs: [Int]) -> Text {
   }
 }
 
-fn Visit.check_heading(self, screen: Screen) {
+// Only the ranking names any unneeded coverages.
+fn Visit.check_heading(self, screen: Screen, unneeded: [Peril] = []) {
   lost = cash(@losses().sum(loss => loss.cents))
   var lines: List<Text> = [
     match @losses().size {
@@ -98,11 +99,17 @@ fn Visit.check_heading(self, screen: Screen) {
     lines.push("No loaded policy covers: {unknown.map(peril => peril.name).join(", ")}")
   }
 
+  if unneeded.is_empty() {
+    expect not screen.text.contains("No sample claim")
+  } else {
+    lines.push("No sample claim needs: {unneeded.map(peril => peril.name).join(", ")}")
+  }
+
   screen.expect_lines(lines)
 }
 
 fn Visit.check_ranking(self, screen: Screen) {
-  @check_heading(screen)
+  @check_heading(screen, model.unneeded(@plans, @years))
   listed = @listed()
   title = "{listed.size} of {@plans.size} policies"
   if listed.is_empty() {
@@ -460,6 +467,14 @@ fn browse(seed: u64) {
 test "every screen agrees with the model" (seed: u64) {
   set_time_limit(120s)
   browse(seed)
+}
+
+// The visits above seldom leave two coverages unneeded, so they say little about the order.
+test "with few claims, the unneeded coverages are in the model's order" (seed: u64) {
+  var rng = random.new(seed), visit = random_visit(edit rng)
+  visit.years.remove_range(0, 1 + rng.below(2))
+  var program = visit.start()
+  visit.check_ranking(program.press(""))
 }
 
 // Few seeds make a table that's too long to fit.

@@ -150,6 +150,52 @@ test "a loss that no policy covers is pointed out, in case it's misspelled" {
   expect not screen_after("").contains("No loaded policy")
 }
 
+fn misspelled_sample() -> Catalog {
+  policies =
+    samples.policies_csv.replace("Northpaw,420,accident;illness", "Northpaw,420,accident;ilness")
+  Catalog.read(policies, samples.claims_csv)
+}
+
+test "a coverage that no claim needs is pointed out, and isn't taken for another" {
+  screen = screen_of(misspelled_sample(), "")
+  expect screen.lines()[1] == "No sample claim needs: ilness"
+  expect screen.contains("7 Everyday Northpaw 420.00 607.75 1,027.75")
+  expect not screen_after("").contains("No sample claim")
+}
+
+test "the unneeded coverages are the same in any year and with any filter" {
+  (keys, choice) = each(("y{end}\r", "No claims: no losses"), ("f{down} \r", "Must cover: illness"))
+  expect screen_of(misspelled_sample(), keys).contains("{choice}\nNo sample claim needs: ilness\n")
+}
+
+test "each warning has its own line, and the rarest unneeded coverage comes first" {
+  source = catalog_of(
+    "A,,1,illness;Travel;dentl,,,,,\nB,,2,illness;travel;theft,,,,,",
+    "Y,,illness,5\nY,,dental,5",
+  )
+
+  expect screen_of(source, "")
+    .contains("\nNo loaded policy covers: dental\nNo sample claim needs: dentl, theft, Travel\n")
+}
+
+test "unneeded coverages match by how they read, and a policy counts once for each" {
+  source = catalog_of(
+    "A,,1,Travel;water\u{a0}damage;Theft;theft;THEFT,,,,,\nB,,2,tra\u{200b}vel,,,,,",
+    "Quiet,,,\nY,,Water Damage,0",
+  )
+
+  expect screen_of(source, "").lines()[1] == "No sample claim needs: Theft, Travel"
+}
+
+test "a long list of unneeded coverages keeps to one line" {
+  covers = List.filled_by(40, n => "peril {n}").join(";")
+  screen = screen_of(catalog_of("A,,1,{covers},,,,,", "Quiet,,,"), "")
+  lines = screen.lines()
+  expect lines[1].starts_with("No sample claim needs: peril 0, peril 1, ")
+    and lines[1].ends_with("…")
+  expect lines[2].contains("1 of 1 policy")
+}
+
 // Classic is sixth in the first year.
 const open_classic = "{down.repeat(5)}\r"
 
