@@ -1,7 +1,7 @@
 // A sweep that's being looked at: which claim is varied, the sizes in view, and a cursor on one.
+import ./first_step { reaches }
 import ./listing { Listing }
 import ./money { Amount, Money, max_amount }
-import ./policy { Policy }
 import ./scale { Position, Scale, Zoom }
 import ./sweep { Point, Span }
 
@@ -32,17 +32,6 @@ spec fn Chart.cursor_cents(self) -> Int { @sizes.start.units + @sizes.step.units
 // True if the cursor is on this size, or on the step just below it.
 spec fn Chart.is_near(self, cents: Int) -> Bool { 0 <= cents - @cursor_cents() < @sizes.step.units }
 
-// True if 50 steps of this many cents reach 50.00, twice the claim and twice any listed deductible.
-spec fn reaches(listed: Listing, varied: Size, step: Int) -> Bool {
-  step * 50 >= 50_00
-    and step * 50 >= 2 * listed.year().claims[varied].amount.units
-    and every row in 0..listed.rows.size { step * 50 >= 2 * deductibles(listed.policy_at(row)) }
-}
-
-spec fn deductibles(offer: Policy) -> Int {
-  offer.claim_deductible.units + offer.yearly_deductible.units
-}
-
 // Starts at the claim's own size, with steps that reach twice that and twice any listed deductible.
 pub fn Chart.new(take listed: Frozen<Listing>, own: Size, varied: Size) -> Chart {
   require own < listed.rows.size and listed.rows.size >= 2 and varied < listed.year().claims.size
@@ -55,24 +44,8 @@ pub fn Chart.new(take listed: Frozen<Listing>, own: Size, varied: Size) -> Chart
   }
 
   size = listed.year().claims[varied].amount
-  var reach: Money = max(size, least_reach)
-  for row in 0..listed.rows.size {
-    invariant reach >= size and reach >= least_reach
-    invariant every done in 0..row { reach.units >= deductibles(listed.policy_at(done)) }
-
-    // It reaches no further than it has to, which is why no finer step would do.
-    invariant reach == max(size, least_reach)
-      or any done in 0..row { reach.units == deductibles(listed.policy_at(done)) }
-
-    offer = listed.policy_at(row)
-    reach = max(reach, offer.claim_deductible + offer.yearly_deductible)
-  }
-
-  chart_around(listed, own, varied, size, scale.zoom_to_reach(reach * 2))
+  chart_around(listed, own, varied, size, first_step.zoom_past_deductibles(listed, varied))
 }
-
-// Without this, a claim of nothing would be charted in cents.
-const least_reach: Amount = 25
 
 fn chart_around(
   take listed: Frozen<Listing>,

@@ -1,5 +1,5 @@
 import ./catalog { Catalog, Year }
-import ./policy { Claim }
+import ./policy { Claim, Policy }
 
 const plain = Policy { name: "Plain", premium: 10, covers: ["fire"] }
 
