@@ -1,5 +1,5 @@
 // A sweep that's being looked at: which claim is varied, the sizes in view, and a cursor on one.
-import ./first_step { reaches }
+import ./first_step
 import ./listing { Listing }
 import ./money { Amount, Money, max_amount }
 import ./scale { Position, Scale, Zoom }
@@ -32,19 +32,16 @@ spec fn Chart.cursor_cents(self) -> Int { @sizes.start.units + @sizes.step.units
 // True if the cursor is on this size, or on the step just below it.
 spec fn Chart.is_near(self, cents: Int) -> Bool { 0 <= cents - @cursor_cents() < @sizes.step.units }
 
-// Starts at the claim's own size, with steps that reach twice that and twice any listed deductible.
+// The sizes start at 0, and the cursor at the claim's own size.
 pub fn Chart.new(take listed: Frozen<Listing>, own: Size, varied: Size) -> Chart {
   require own < listed.rows.size and listed.rows.size >= 2 and varied < listed.year().claims.size
 
   claim result.is_of(listed, own, varied)
   claim result.sizes.start == 0 and result.is_near(listed.year().claims[varied].amount.units)
-  claim result.sizes.zoom == scale.widest_zoom or reaches(listed, varied, result.sizes.step.units)
-  claim every finer in 0..result.sizes.zoom {
-    not reaches(listed, varied, scale.step_at(finer).units)
-  }
+  claim result.sizes.zoom == first_step.choose(listed, own, varied)
 
   size = listed.year().claims[varied].amount
-  chart_around(listed, own, varied, size, first_step.zoom_past_deductibles(listed, varied))
+  chart_around(listed, own, varied, size, first_step.choose(listed, own, varied))
 }
 
 fn chart_around(

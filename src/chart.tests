@@ -10,7 +10,7 @@ fn chart_of(third: Policy, amount: Amount) -> Chart {
   Chart.new(Frozen.of(Listing.new(Frozen.of(source), ["fire"], 0)), 0, 0)
 }
 
-test "the first step reaches 50, twice the claim and twice a listed policy's deductibles" {
+test "with no win to show, the first step reaches 50, twice the claim and twice any deductibles" {
   steep = Policy { ..plain, claim_deductible: 2000, yearly_deductible: 500.01 }
   expect chart_of(plain, 0).sizes.step == 1
   expect chart_of(plain, 2500).sizes.step == 100

@@ -2,13 +2,56 @@
 import ./listing { Listing }
 import ./money { Amount, Money }
 import ./policy { Policy }
-import ./scale { Zoom }
+import ./scale { Zoom, step_count, widest_zoom }
+import ./sweep
+
+const candidate_count = 10
 
 // Without this, a claim of nothing would be charted in cents.
 const least_reach: Amount = 25
 
+// Returns the finest of the candidates that show the policy start or stop winning most often.
+pub fn choose(listed: Listing, own: Size, varied: Size) -> Zoom {
+  require own < listed.rows.size and varied < listed.year().claims.size
+
+  spec first = scale.zoom_to_reach(max(listed.year().claims[varied].amount * 2, 50))
+  spec end = min(first + 10, widest_zoom + 1)
+  claim if every zoom in first..end { change_count(listed, own, varied, zoom) == 0 } {
+    result == zoom_past_deductibles(listed, varied)
+  } else {
+    first <= result < end
+      and every zoom in first..end {
+        change_count(listed, own, varied, zoom) <= change_count(listed, own, varied, result)
+      }
+      and every zoom in first..result {
+        change_count(listed, own, varied, zoom) < change_count(listed, own, varied, result)
+      }
+  }
+
+  finest = scale.zoom_to_reach(max(listed.year().claims[varied].amount, least_reach) * 2)
+  var best = finest, most = 0
+  for zoom in finest..min(finest + candidate_count, widest_zoom + 1) {
+    changes = change_count(listed, own, varied, zoom)
+    if changes > most { (best, most) = (zoom, changes) }
+  }
+
+  if most > 0 { best } else { zoom_past_deductibles(listed, varied) }
+}
+
+// Counts the neighboring pairs of sizes, from 0, in which the policy wins at just one.
+fn change_count(listed: Listing, own: Size, varied: Size, zoom: Zoom) -> Size {
+  step = scale.step_at(zoom)
+  wins = List.filled_by(step_count + 1, at => sweep.wins_at(listed, own, varied, step * at))
+  var changes: Size = 0
+  for at in 0..step_count {
+    if wins[at] != wins[at + 1] { changes += 1 }
+  }
+
+  changes
+}
+
 // True if 50 steps of this many cents reach 50.00, twice the claim and twice any listed deductible.
-pub spec fn reaches(listed: Listing, varied: Size, step: Int) -> Bool {
+spec fn reaches(listed: Listing, varied: Size, step: Int) -> Bool {
   step * 50 >= 50_00
     and step * 50 >= 2 * listed.year().claims[varied].amount.units
     and every row in 0..listed.rows.size { step * 50 >= 2 * deductibles(listed.policy_at(row)) }
@@ -18,10 +61,10 @@ spec fn deductibles(offer: Policy) -> Int {
   offer.claim_deductible.units + offer.yearly_deductible.units
 }
 
-pub fn zoom_past_deductibles(listed: Listing, varied: Size) -> Zoom {
+fn zoom_past_deductibles(listed: Listing, varied: Size) -> Zoom {
   require varied < listed.year().claims.size
 
-  claim result == scale.widest_zoom or reaches(listed, varied, scale.step_at(result).units)
+  claim result == widest_zoom or reaches(listed, varied, scale.step_at(result).units)
   claim every finer in 0..result { not reaches(listed, varied, scale.step_at(finer).units) }
 
   size = listed.year().claims[varied].amount

@@ -135,7 +135,32 @@ fn all_steps() -> List<Int> {
 // The sizes that a chart has in view, and the one that its cursor is on.
 pub data Window { start: Int, step: Int, cursor: Int }
 
-pub fn Window.first(listed: [Plan], loss: Loss) -> Window {
+fn wins(listed: [Plan], own: Int, losses: [Loss]) -> Bool {
+  cost = listed[own].cost(losses)
+  listed.count(plan => plan.cost(losses) <= cost) == 1
+}
+
+// The neighboring pairs of this step's 51 sizes in which the policy wins at one and not the other.
+fn changes(listed: [Plan], own: Int, losses: [Loss], varied: Int, step: Int) -> Int {
+  var tried = copy losses
+  var outcomes = List.filled_by(51, at => {
+    tried[varied].cents = at * step
+    wins(listed, own, tried)
+  })
+
+  outcomes.dedup()
+  outcomes.size - 1
+}
+
+pub fn Window.first(listed: [Plan], own: Int, losses: [Loss], varied: Int) -> Window {
+  loss = losses[varied]
+  wide_enough = all_steps().filter(step => step * 50 >= max(50_00, 2 * loss.cents))
+  candidates =
+    wide_enough.first_items(10).map(step => (-changes(listed, own, losses, varied, step), step))
+  if candidates.sorted().first_where(pair => pair.0 != 0) is some((_, step)) {
+    return Window.around(loss.cents, step)
+  }
+
   finest = all_steps().first_where(step => {
     step * 50 >= max(50_00, 2 * loss.cents)
       and listed.all(plan => step * 50 >= 2 * (plan.claim_deductible + plan.yearly_deductible))

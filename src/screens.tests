@@ -379,7 +379,7 @@ fn Visit.tick(edit self, edit rng: Rng) -> Text {
   "f{down.repeat(at)} \r"
 }
 
-fn Visit.first_window(self) -> Window { Window.first(@listed(), @losses()[@loss]) }
+fn Visit.first_window(self) -> Window { Window.first(@listed(), @row, @losses(), @loss) }
 
 fn Visit.change_chart(edit self, edit rng: Rng, edit window: Window) -> Text {
   key = [left, right, "+", "-", up, down, "c"][rng.below(7)]
@@ -523,7 +523,7 @@ test "a chart's summary agrees with the ranking, wherever the claim falls betwee
     yearly_limit: none,
   }
 
-  // P2 makes the steps 2,000. P1 starts to win after 200, and loses, ties or wins at 2,000.
+  // P1 starts to win after 200, and loses, ties or wins at 2,000.
   plans: List<Plan> = [
     Plan { ..bare, name: "P0", premium: 100_00, yearly_deductible: 500_00 },
     Plan { ..bare, name: "P1", premium: 300_00, yearly_limit: each(1500_00, 1700_00, 1900_00) },
@@ -532,6 +532,16 @@ test "a chart's summary agrees with the ranking, wherever the claim falls betwee
 
   loss = Loss { peril: :fire, cents: each(0..=10) * 200_00 }
   visit = Visit { plans, years: [[loss]], row: each(0..3) }
-  var program = visit.start()
-  visit.check_chart(visit.first_window(), program.press("{down.repeat(visit.row)}\r\r"))
+  var program = visit.start(), window = visit.first_window()
+  visit.check_chart(window, program.press("{down.repeat(visit.row)}\r\r"))
+
+  // Steps of 2,000 pass over the claim.
+  var keys = ""
+  while window.step < 2000_00 {
+    window.zoom_out()
+    keys.add("-")
+  }
+
+  expect window.step == 2000_00
+  visit.check_chart(window, program.press(keys))
 }

@@ -47,6 +47,18 @@ pub fn totals_at(listed: Listing, varied: Size, size: Amount) -> List<Money> {
   List.filled_by(listed.rows.size, row => listed.policy_at(row).yearly_cost(claims))
 }
 
+// True if the policy in row `own` costs less than every other at this size. Unlike a sweep, it
+// stops at the first rival that's as cheap.
+pub fn wins_at(listed: Listing, own: Size, varied: Size, size: Amount) -> Bool {
+  claims = resized(listed.year().claims, varied, size)
+  total = listed.policy_at(own).yearly_cost(claims)
+  for row in 0..listed.rows.size {
+    if row != own and listed.policy_at(row).yearly_cost(claims) <= total { return false }
+  }
+
+  true
+}
+
 // True if each of these is a row of the listing, and none is named twice.
 spec fn are_rising_rows(rows: [Size], row_count: Int) -> Bool {
   every i, row in rows { row < row_count and (i == 0 or rows[i - 1] < row) }

@@ -337,7 +337,43 @@ test "a win in the sample isn't hidden by steps that pass over it" {
   )
 
   expect screen_of(source, "\r").contains("Rank 1 of 3: 300.00 less than Lean")
-  expect screen_of(source, "\r\r").contains("Wins at none of these sizes, but wins in the sample\n")
+  expect screen_of(source, "\r\r").contains("Wins at 30 of these 51 sizes")
+  expect screen_of(source, "\r\r-----")
+    .contains("Wins at none of these sizes, but wins in the sample\nSteps of 2,000.00")
+}
+
+test "a chart opens wide enough to show a win past a rival's limit" {
+  source = catalog_of("Capped,,100,illness,,,,,5000\nOpen,,300,illness,,,,,", "Y,,illness,500")
+  screen = screen_of(source, "{down}\r\r")
+  expect screen.contains("Wins at 24 of these 51 sizes, and ties at 1\nSteps of 200.00 in")
+  expect screen.contains("\n5,400.00 10,000.00 Open\n")
+}
+
+test "a chart opens on both ends of a win, however steep a rival's deductible is" {
+  source = catalog_of(
+    "Bare,,100,illness,,50000,,,\nHalf,,200,illness,,,50,,\nFull,,500,illness,,,,,",
+    "Y,,illness,100",
+  )
+
+  screen = screen_of(source, "{down}\r\r")
+  expect screen.contains("Wins at 19 of these 51 sizes, and ties at 2\nSteps of 20.00 in")
+  expect screen.contains("\n220.00 580.00 Half\n")
+}
+
+test "the first look in README.md, and the claim after it" {
+  first = screen_after("\r\r")
+  expect first.contains("Wins at 33 of these 51 sizes\nSteps of 50.00 in Checkup")
+  expect first.contains("\n0.00 1,600.00 Everyday (Northpaw)\n1,650.00 2,500.00 Premier")
+
+  next = screen_after("\r\rc")
+  expect next.contains("Wins at 26 of these 51 sizes\nSteps of 50.00 in Ear infection")
+  expect next.contains("\n0.00 1,250.00 Everyday (Northpaw)\n")
+}
+
+test "a policy that wins on no candidate opens on a step that reaches the deductibles" {
+  screen = screen_after("{down.repeat(7)}\r\r")
+  expect screen.contains("When Essential (Burrow) wins") and screen.contains("Wins at none")
+  expect screen.contains("Steps of 100.00 in Checkup")
 }
 
 test "the cursor moves by a step, or to the next change of winner" {
