@@ -3,7 +3,7 @@ import ./first_step
 import ./listing { Listing }
 import ./money { Amount, Money, max_amount }
 import ./scale { Position, Scale, Zoom }
-import ./sweep { Point, Span }
+import ./sweep { Point, Span, beats_all }
 
 pub type Chart {
   pub readonly listing: Frozen<Listing>,
@@ -38,7 +38,16 @@ pub fn Chart.new(take listed: Frozen<Listing>, own: Size, varied: Size) -> Chart
 
   claim result.is_of(listed, own, varied)
   claim result.sizes.start == 0 and result.is_near(listed.year().claims[varied].amount.units)
-  claim result.sizes.zoom == first_step.choose(listed, own, varied)
+  claim result.sizes == Scale.around(0, first_step.choose(listed, own, varied))
+
+  // If the policy wins at some sizes of a candidate step and not at others, a win is in view.
+  spec finest = scale.zoom_to_reach(max((old listed).year().claims[varied].amount * 2, 50))
+  claim every zoom in finest..min(finest + 10, scale.widest_zoom + 1) {
+    if sweep.wins(listed, own, varied, Scale.around(0, zoom)).has(true)
+        and sweep.wins(listed, own, varied, Scale.around(0, zoom)).has(false) {
+      result.points.any(point => point.total < point.rival_total)
+    }
+  }
 
   size = listed.year().claims[varied].amount
   chart_around(listed, own, varied, size, first_step.choose(listed, own, varied))
@@ -118,10 +127,6 @@ pub fn Chart.widen(edit self, levels: Int) {
 // What each listed policy costs at one of the steps.
 fn Chart.totals(self, at: Position) -> List<Money> {
   sweep.totals_at(@listing, @varied, @sizes.size_at(at))
-}
-
-spec fn beats_all(totals: [Money], own: Int) -> Bool {
-  0 <= own < totals.size and every row, total in totals { row == own or totals[own] < total }
 }
 
 spec fn is_lowest(totals: [Money], row: Int) -> Bool {

@@ -2,7 +2,7 @@
 import ./listing { Listing }
 import ./money { Amount, Money }
 import ./policy { Policy }
-import ./scale { Zoom, step_count, widest_zoom }
+import ./scale { Scale, Zoom, widest_zoom }
 import ./sweep
 
 const candidate_count = 10
@@ -28,6 +28,14 @@ pub fn choose(listed: Listing, own: Size, varied: Size) -> Zoom {
       }
   }
 
+  // If the policy wins at some of a candidate's sizes and not at others, the chosen step has a win.
+  claim every zoom in first..end {
+    if sweep.wins(listed, own, varied, Scale.around(0, zoom)).has(true)
+        and sweep.wins(listed, own, varied, Scale.around(0, zoom)).has(false) {
+      sweep.wins(listed, own, varied, Scale.around(0, result)).has(true)
+    }
+  }
+
   finest = scale.zoom_to_reach(max(listed.year().claims[varied].amount, least_reach) * 2)
   var best = finest, most = 0
   for zoom in finest..min(finest + candidate_count, widest_zoom + 1) {
@@ -38,16 +46,26 @@ pub fn choose(listed: Listing, own: Size, varied: Size) -> Zoom {
   if most > 0 { best } else { zoom_past_deductibles(listed, varied) }
 }
 
-// Counts the neighboring pairs of sizes, from 0, in which the policy wins at just one.
 fn change_count(listed: Listing, own: Size, varied: Size, zoom: Zoom) -> Size {
-  step = scale.step_at(zoom)
-  wins = List.filled_by(step_count + 1, at => sweep.wins_at(listed, own, varied, step * at))
-  var changes: Size = 0
-  for at in 0..step_count {
-    if wins[at] != wins[at + 1] { changes += 1 }
+  unequal_pairs(sweep.wins(listed, own, varied, Scale.around(0, zoom)))
+}
+
+// Counts the neighboring pairs in which just one is a win.
+fn unequal_pairs(wins: [Bool]) -> Size {
+  require not wins.is_empty()
+
+  claim result == range_list(1, wins.size).count(at => wins[at - 1] != wins[at])
+  claim (result > 0) == (wins.has(true) and wins.has(false))
+
+  var count: Size = 0
+  for at in 1..wins.size {
+    invariant count == range_list(1, at).count(i => wins[i - 1] != wins[i])
+    invariant (count == 0) == every i in 0..at { wins[i] == wins[0] }
+
+    if wins[at - 1] != wins[at] { count += 1 }
   }
 
-  changes
+  count
 }
 
 // True if 50 steps of this many cents reach 50.00, twice the claim and twice any listed deductible.

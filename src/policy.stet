@@ -18,6 +18,19 @@ pub data Policy {
 
 pub data Claim { coverage: Text, amount: Amount, description: Text = "" }
 
+pub fn resized(claims: [Claim], varied: Size, size: Amount) -> List<Claim> {
+  require varied < claims.size
+
+  claim result.size == claims.size
+  claim every i in 0..claims.size {
+    result[i] == if i == varied { Claim { ..claims[i], amount: size } } else { claims[i] }
+  }
+
+  var changed = copy claims
+  changed[varied].amount = size
+  changed
+}
+
 // Where each cent of one claim goes. The customer pays every part but `insurer`.
 pub data Split {
   uncovered: Amount = 0,
@@ -43,13 +56,16 @@ fn capped(amount: Amount, limit: Amount?) -> Amount {
   if limit is some(most) { min(amount, most) } else { amount }
 }
 
-// Nearly all of a chart's time is spent here.
 inline fn Policy.split_claim(self, loss: Claim, edit left: Balance) -> Split {
   if not @covers.has(loss.coverage) { return Split { uncovered: loss.amount } }
+  @split_covered(loss.amount, edit left)
+}
 
-  claim_deductible = min(loss.amount, @claim_deductible)
-  yearly_deductible = min(loss.amount - claim_deductible, left.deductible)
-  shared_part = loss.amount - claim_deductible - yearly_deductible
+// Nearly all of a chart's time is spent here.
+inline fn Policy.split_covered(self, amount: Amount, edit left: Balance) -> Split {
+  claim_deductible = min(amount, @claim_deductible)
+  yearly_deductible = min(amount - claim_deductible, left.deductible)
+  shared_part = amount - claim_deductible - yearly_deductible
   share = percent_of(shared_part, @customer_percent)
   owed = shared_part - share
   insurer = capped(capped(owed, @claim_limit), left.limit)
@@ -143,6 +159,40 @@ pub fn Policy.yearly_cost(self, claims: [Claim]) -> Money {
     == @premium.units + claims.sum(loss => loss.amount.units) - paid_out(@settle(claims))
 
   @premium + @settle(claims).sum(split => split.customer())
+}
+
+// Says of each claim whether the policy covers it.
+pub fn Policy.covered(self, claims: [Claim]) -> List<Bool> {
+  claims.map(loss => @covers.has(loss.coverage))
+}
+
+// The yearly cost if the claim at `varied` has this size. Opening a chart asks for hundreds of
+// these for each policy, so this compares no names and builds no list.
+pub fn Policy.resized_cost(
+  self,
+  claims: [Claim],
+  covered: [Bool],
+  varied: Size,
+  size: Amount,
+) -> Money {
+  proved require varied < claims.size and covered == @covered(claims)
+
+  claim result == @yearly_cost(resized(claims, varied, size))
+
+  var left = @opening_balance(), total: Money = @premium
+  for at, loss in claims {
+    invariant is_left(self, left, @settle(resized(claims, varied, size))[..at])
+    invariant total.units
+      == @premium.units
+        + resized(claims, varied, size)[..at].sum(done => done.amount.units)
+        - paid_out(@settle(resized(claims, varied, size))[..at])
+
+    amount = if at == varied { size } else { loss.amount }
+    total += amount
+    if covered[at] { total -= @split_covered(amount, edit left).insurer }
+  }
+
+  total
 }
 
 // A yearly cost, by its causes.

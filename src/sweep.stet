@@ -1,7 +1,7 @@
 // Varies the size of one claim, and finds where one policy beats the others that are listed.
 import ./listing { Listing }
 import ./money { Amount, Money }
-import ./policy { Claim }
+import ./policy { resized }
 import ./scale { Position, Scale, step_count }
 
 // How one policy does at one size. Policies are named by their rows in the listing.
@@ -23,19 +23,6 @@ pub fn Point.gap(self) -> Money {
   @total - @rival_total
 }
 
-fn resized(claims: [Claim], varied: Size, size: Amount) -> List<Claim> {
-  require varied < claims.size
-
-  claim result.size == claims.size
-  claim every i in 0..claims.size {
-    result[i] == if i == varied { Claim { ..claims[i], amount: size } } else { claims[i] }
-  }
-
-  var changed = copy claims
-  changed[varied].amount = size
-  changed
-}
-
 // What each listed policy costs if the year's claim at `varied` has this size.
 pub fn totals_at(listed: Listing, varied: Size, size: Amount) -> List<Money> {
   claim result.size == listed.rows.size
@@ -45,18 +32,6 @@ pub fn totals_at(listed: Listing, varied: Size, size: Amount) -> List<Money> {
 
   claims = resized(listed.year().claims, varied, size)
   List.filled_by(listed.rows.size, row => listed.policy_at(row).yearly_cost(claims))
-}
-
-// True if the policy in row `own` costs less than every other at this size. Unlike a sweep, it
-// stops at the first rival that's as cheap.
-pub fn wins_at(listed: Listing, own: Size, varied: Size, size: Amount) -> Bool {
-  claims = resized(listed.year().claims, varied, size)
-  total = listed.policy_at(own).yearly_cost(claims)
-  for row in 0..listed.rows.size {
-    if row != own and listed.policy_at(row).yearly_cost(claims) <= total { return false }
-  }
-
-  true
 }
 
 // True if each of these is a row of the listing, and none is named twice.
@@ -108,10 +83,74 @@ pub fn sweep(listed: Listing, own: Size, varied: Size, sizes: Scale) -> List<Poi
     result[at] == compare(totals_at(listed, varied, sizes.size_at(at)), own, sizes.size_at(at))
   }
 
+  // A chart shows the same wins that its step was chosen by.
+  claim if wins(listed, own, varied, sizes) returns quick {
+    every at in 0..=step_count { quick[at] == (result[at].total < result[at].rival_total) }
+  }
+
   List.filled_by(step_count + 1, at => {
     size = sizes.size_at(at)
     compare(totals_at(listed, varied, size), own, size)
   })
+}
+
+pub spec fn beats_all(totals: [Money], own: Int) -> Bool {
+  0 <= own < totals.size and every row, total in totals { row == own or totals[own] < total }
+}
+
+// Says only whether the policy in row `own` wins at each size, which is much quicker than a sweep.
+pub fn wins(listed: Listing, own: Size, varied: Size, sizes: Scale) -> List<Bool> {
+  require own < listed.rows.size and varied < listed.year().claims.size
+
+  claim result.size == step_count + 1
+  claim every at in 0..=step_count {
+    if totals_at(listed, varied, sizes.size_at(at)) returns costs {
+      result[at] == beats_all(costs, own)
+    }
+  }
+
+  claims = listed.year().claims
+  offer = listed.policy_at(own)
+  covered = offer.covered(claims)
+  totals = List.filled_by(
+    step_count + 1,
+    at => offer.resized_cost(claims, covered, varied, sizes.size_at(at)),
+  )
+
+  // At each size, the first rival that's as cheap. No more are priced there once it's found.
+  var matched_by: List<Size?> = List.filled(step_count + 1, none)
+  for row in 0..listed.rows.size {
+    invariant matched_by.size == step_count + 1
+    invariant every at in 0..=step_count {
+      if matched_by[at] is some(found) {
+        found < row
+          and found != own
+          and listed.policy_at(found).yearly_cost(resized(claims, varied, sizes.size_at(at)))
+            <= totals[at]
+      } else {
+        every done in 0..row {
+          done == own
+            or totals[at]
+              < listed.policy_at(done).yearly_cost(resized(claims, varied, sizes.size_at(at)))
+        }
+      }
+    }
+
+    if row == own { continue }
+
+    rival = listed.policy_at(row)
+    rival_covered = rival.covered(claims)
+    matched_by = List.filled_by(step_count + 1, at => {
+      if matched_by[at] is none
+          and rival.resized_cost(claims, rival_covered, varied, sizes.size_at(at)) <= totals[at] {
+        some(row)
+      } else {
+        matched_by[at]
+      }
+    })
+  }
+
+  matched_by.map(row => row is none)
 }
 
 // Neighboring points at which the same policies are the cheapest. `last` is included.

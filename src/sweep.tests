@@ -1,5 +1,5 @@
 import ./catalog { Catalog, Year }
-import ./policy { Policy }
+import ./policy { Claim, Policy }
 
 const lean = Policy { name: "Lean", premium: 100, covers: ["fire"], yearly_deductible: 500 }
 
