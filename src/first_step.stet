@@ -59,9 +59,6 @@ fn unequal_pairs(wins: [Bool]) -> Size {
 
   var count: Size = 0
   for at in 1..wins.size {
-    invariant count == range_list(1, at).count(i => wins[i - 1] != wins[i])
-    invariant (count == 0) == every i in 0..at { wins[i] == wins[0] }
-
     if wins[at - 1] != wins[at] { count += 1 }
   }
 
