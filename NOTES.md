@@ -14,6 +14,9 @@ None.
 8. A percentage between 0 and 1 that has no % sign never turns into a price.
 9. The warning "No sample claim needs" lists exactly the loaded coverages that no claim in any sample year needs, and changes no cost or rank.
 10. If a policy wins at some sizes of a candidate step and not at others, its chart opens showing a win.
+11. Each figure for a win is exact: the policy wins with it and with every more generous value, and with no less generous one. "Any" and "not alone" are true of every allowed value.
+12. During a trial, every cost, rank and win is what loading a file with those terms would give, and the screen says that it's a trial.
+13. With no trial, and after `u`, every cost, rank and win is as loaded.
 
 ## Other rules
 - The deductible comes off first, the rest is shared, and a payout limit then caps what the insurer pays.
@@ -33,6 +36,14 @@ None.
 - Even a gap of a cent gets a bar. Wins and losses each get at least a row, so the two sides' scales can differ, and each is labeled.
 - If the terminal is too narrow, names are cut short first. Then the ranking leaves out the premium and the cost on claims, the causes leave out the difference, and a chart draws only the bars around its cursor.
 - If it's too short, a policy's screen leaves out the terms, and then the causes, to keep the claims in view.
+- The screen of what it takes to win opens on the premium, and keeps its selected term through a trial or a change of year.
+- There, a blank limit reads "no limit", and is more generous than any amount. A share has no trailing zeros, as on the other screens.
+- If the loaded values don't fit beside the tried ones, each goes on a second line of its term's row.
+- If the years don't all fit, those around the chosen one are shown. With under three rows for them, their headings go first, and then the count of those left out.
+- A field holds a cell's contents: spaces around the value are ignored, and CSV's quotes are refused. The reason is the file's message without a line number, and stays until the next Enter.
+- While a field is open, `u` and `y` are typed into it too, and the selection can't move.
+- A term is on trial if its value differs from the loaded one, however it's written, so `500.0` ends a trial of a loaded `500`.
+- `w` and `u` are in the key hints only when they'd do something. Neither works while a picker is open.
 - Names of columns, coverages, years, policies and insurers match whatever their case, the spaces around them, the kind or number of spaces between their words, and any invisible characters. One insurer can't have two policies of the same name.
 - A comma or a line break inside one of a policy's coverages is a mistake, since it may have been meant as two.
 - A claim's coverage that no loaded policy has counts as uncovered, and is named at the top of the screen in case it's misspelled.
