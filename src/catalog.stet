@@ -3,6 +3,7 @@ import unicode
 import ./money { Money, max_amount }
 import ./policy { Claim, Policy }
 import ./sheet { Mistake, Row, name_key }
+import ./term { Term }
 
 pub data Year { name: Text, claims: List<Claim> = [] }
 
@@ -112,17 +113,9 @@ fn read_policy(row: Row, edit spellings: Spellings) -> Policy {
 
   if covers.is_empty() { fail row.mistake("covers is blank") }
 
-  Policy {
-    name: row.filled_text("policy"),
-    insurer: row.text("insurer"),
-    premium: row.amount("premium"),
-    covers,
-    claim_deductible: row.optional_amount("claim_deductible") else 0,
-    yearly_deductible: row.optional_amount("yearly_deductible") else 0,
-    customer_percent: row.percent("customer_percent"),
-    claim_limit: row.optional_amount("claim_limit"),
-    yearly_limit: row.optional_amount("yearly_limit"),
-  }
+  var offer = Policy { name: row.filled_text("policy"), insurer: row.text("insurer"), covers }
+  for column in Term.all { offer = column.read(row).applied_to(offer) }
+  offer
 }
 
 fn read_years(file: [u8], edit spellings: Spellings) -> List<Year> {

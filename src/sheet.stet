@@ -70,6 +70,11 @@ fn find_column(headings: [Text], column: Str, line: Size) -> Size {
     else fail Mistake { line, message: "there's no column named {column}" }
 }
 
+// A cell that stands alone, to be read by the same rules as a file's.
+pub fn Row.of_cell(column: Str, cell: Str) -> Row {
+  Row { line: 1, cells: Map.of_pairs([("{column}", "{unicode.trim(cell)}")]) }
+}
+
 pub fn Row.mistake(self, take message: Text) -> Mistake { Mistake { line: @line, message } }
 
 pub fn Row.text(self, column: Str) -> Str {

@@ -1,0 +1,78 @@
+// The six terms of a policy that an insurer can change, and their values.
+import ./money { Amount, Percent }
+import ./policy { Policy }
+import ./sheet { Row }
+
+// Each is named as its column in the file is.
+pub table Term      | title: Str {
+  premium           | "Premium"
+  claim_deductible  | "Deductible per claim"
+  yearly_deductible | "Yearly deductible"
+  customer_percent  | "Customer's share"
+  claim_limit       | "Limit per claim"
+  yearly_limit      | "Yearly limit"
+}
+
+// One term, with any value that a file allows for it.
+pub type Value =
+  | premium(Amount)
+  | claim_deductible(Amount)
+  | yearly_deductible(Amount)
+  | customer_percent(Percent)
+  | claim_limit(Amount?)
+  | yearly_limit(Amount?)
+
+pub spec fn Value.term(self) -> Term {
+  match self {
+    :premium(_) => :premium
+    :claim_deductible(_) => :claim_deductible
+    :yearly_deductible(_) => :yearly_deductible
+    :customer_percent(_) => :customer_percent
+    :claim_limit(_) => :claim_limit
+    :yearly_limit(_) => :yearly_limit
+  }
+}
+
+pub fn Term.value_in(self, offer: Policy) -> Value {
+  claim result.term() == self
+
+  match self {
+    :premium => :premium(offer.premium)
+    :claim_deductible => :claim_deductible(offer.claim_deductible)
+    :yearly_deductible => :yearly_deductible(offer.yearly_deductible)
+    :customer_percent => :customer_percent(offer.customer_percent)
+    :claim_limit => :claim_limit(offer.claim_limit)
+    :yearly_limit => :yearly_limit(offer.yearly_limit)
+  }
+}
+
+pub fn Value.applied_to(self, take offer: Policy) -> Policy {
+  claim every other: Term {
+    other.value_in(result) == if other == @term() { self } else { other.value_in(old offer) }
+  }
+
+  match self {
+    :premium(premium) => Policy { ..offer, premium }
+    :claim_deductible(claim_deductible) => Policy { ..offer, claim_deductible }
+    :yearly_deductible(yearly_deductible) => Policy { ..offer, yearly_deductible }
+    :customer_percent(customer_percent) => Policy { ..offer, customer_percent }
+    :claim_limit(claim_limit) => Policy { ..offer, claim_limit }
+    :yearly_limit(yearly_limit) => Policy { ..offer, yearly_limit }
+  }
+}
+
+pub fn Term.read(self, row: Row) -> Value {
+  claim if succeeds { result.term() == self }
+
+  match self {
+    :premium => :premium(row.amount(@name))
+    :claim_deductible => :claim_deductible(row.optional_amount(@name) else 0)
+    :yearly_deductible => :yearly_deductible(row.optional_amount(@name) else 0)
+    :customer_percent => :customer_percent(row.percent(@name))
+    :claim_limit => :claim_limit(row.optional_amount(@name))
+    :yearly_limit => :yearly_limit(row.optional_amount(@name))
+  }
+}
+
+// Reads what was typed as if it were this term's cell in the file.
+pub fn Term.read_typed(self, typed: Str) -> Value { @read(Row.of_cell(@name, typed)) }
