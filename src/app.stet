@@ -2,9 +2,19 @@
 import ./catalog { Catalog }
 import ./chart { Chart }
 import ./listing { Listing }
+import ./outlook { Outlook }
+import ./term { Term }
 
 // Every screen but the ranking is about the selected policy.
-pub type Screen = ranking | policy | chart(Chart)
+pub type Screen = ranking | policy | chart(Chart) | terms(TermsScreen)
+
+// The screen of what it takes to win.
+pub data TermsScreen {
+  // This ranks every year, so it's found just once for each listing.
+  outlook: Frozen<Outlook>,
+  is_from_policy: Bool,
+  selected: Term = :premium,
+}
 
 // Each case holds the row that its cursor is on.
 pub type Picker = year(Size) | coverage(Size)
@@ -31,10 +41,21 @@ pub fn App.open_policy(edit self) {
   if not @listing.rows.is_empty() { @screen = :policy }
 }
 
-// A chart needs a claim to vary, and another policy to beat.
-pub fn App.can_chart(self) -> Bool {
-  @listing.rows.size >= 2 and not @listing.year().claims.is_empty()
+pub fn App.has_rival(self) -> Bool { @listing.rows.size >= 2 }
+
+pub fn App.open_terms(edit self) {
+  require @has_rival()
+
+  found = Frozen.of(Outlook.new(@listing, @selected))
+  @screen = :terms(TermsScreen { outlook: found, is_from_policy: @screen is :policy })
 }
+
+pub fn App.close_terms(edit self) {
+  @screen = if @screen is :terms(shown) and shown.is_from_policy { :policy } else { :ranking }
+}
+
+// A chart needs a claim to vary, and another policy to beat.
+pub fn App.can_chart(self) -> Bool { @has_rival() and not @listing.year().claims.is_empty() }
 
 // True if the screen is a chart of the selected policy and claim, against the policies now listed.
 spec fn App.charts_selection(self) -> Bool {
@@ -106,4 +127,5 @@ fn App.relist(edit self, take next: Listing) {
   followed = @listing.rows.get(@selected)?.policy
   @selected = next.rows.find_where(row => some(row.policy) == followed) else 0
   @listing = Frozen.of(next)
+  if edit @screen is :terms(shown) { shown.outlook = Frozen.of(Outlook.new(@listing, @selected)) }
 }

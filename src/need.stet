@@ -20,7 +20,7 @@ fn to_cost_under(target: Money, offer: Policy, claims: [Claim], varied: Term) ->
   var low = 0, high = level_count(varied)
   while low < high {
     middle = (low + high) / 2
-    if value_at(varied, middle).applied_to(offer).yearly_cost(claims) < target {
+    if value_at(varied, middle).applied_to(copy offer).yearly_cost(claims) < target {
       low = middle + 1
     } else {
       high = middle

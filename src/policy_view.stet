@@ -40,6 +40,7 @@ pub fn show(edit state: App) {
   )
 
   if state.can_chart() and ui.is_pressed(:enter, help: "vary this claim") { state.open_chart() }
+  if state.has_rival() and ui.is_pressed(:char('w'), help: "to win") { state.open_terms() }
   if ui.is_pressed(:char('y'), help: "year") { state.picker = :year(listed.year_index) }
   if ui.is_pressed(:escape, help: "back") { state.screen = :ranking }
 }

@@ -40,6 +40,7 @@ pub fn show(edit state: App) {
   })
 
   if ui.is_pressed(:enter, help: "open") { state.open_policy() }
+  if state.has_rival() and ui.is_pressed(:char('w'), help: "to win") { state.open_terms() }
   if ui.is_pressed(:char('f'), help: "filter") { state.picker = :coverage(0) }
   if ui.is_pressed(:char('y'), help: "year") { state.picker = :year(listed.year_index) }
 }
@@ -83,7 +84,7 @@ fn cell(listed: Listing, row: Size, column: Column) -> Text {
   standing = listed.rows[row]
   offer = listed.policy_at(row)
   match column {
-    :rank => "{if listed.is_tied(row) { "=" } else { "" }}{standing.rank}"
+    :rank => wording.rank(standing.rank, listed.is_tied(row))
     :policy => offer.name
     :insurer => offer.insurer
     :premium => cash(offer.premium)

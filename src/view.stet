@@ -6,6 +6,7 @@ import ./listing { Listing }
 import ./pickers
 import ./policy_view
 import ./ranking_view
+import ./terms_view
 import ./wording
 
 pub fn show(edit state: App) {
@@ -14,6 +15,7 @@ pub fn show(edit state: App) {
     :ranking => ranking_view.show(edit state)
     :policy => policy_view.show(edit state)
     :chart(_) => chart_view.show(edit state)
+    :terms(_) => terms_view.show(edit state)
   }
 
   if ui.is_pressed(:char('q'), help: "quit") { ui.quit() }

@@ -2,7 +2,7 @@
 import unicode
 import extra/tui { Style }
 import ./catalog { Year }
-import ./money { Amount, Money }
+import ./money { Amount, Money, Percent }
 import ./policy { Policy }
 
 pub const strong = Style { bold: true }
@@ -29,6 +29,10 @@ pub fn signed(amount: Money) -> Text {
   if amount > 0 { "+{cash(amount)}" } else { cash(amount) }
 }
 
+pub fn percentage(share: Percent) -> Text { "{share.text().without_trailing_zeros()}%" }
+
+pub fn rank(place: Size, is_tied: Bool) -> Text { "{if is_tied { "=" } else { "" }}{place}" }
+
 pub fn full_name(offer: Policy) -> Text {
   if offer.insurer.is_empty() { offer.name } else { "{offer.name} ({offer.insurer})" }
 }
@@ -51,8 +55,8 @@ pub fn losses(year: Year) -> Text {
 pub fn terms(offer: Policy) -> Text {
   deductible = per_period(unless_zero(offer.claim_deductible), unless_zero(offer.yearly_deductible))
   limit = per_period(offer.claim_limit, offer.yearly_limit)
-  percent = offer.customer_percent.text().without_trailing_zeros()
-  "Deductible: {deductible} · Customer's share: {percent}% · Limit: {limit}"
+  share = percentage(offer.customer_percent)
+  "Deductible: {deductible} · Customer's share: {share} · Limit: {limit}"
 }
 
 fn unless_zero(amount: Amount) -> Amount? {
