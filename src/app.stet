@@ -3,7 +3,8 @@ import ./catalog { Catalog }
 import ./chart { Chart }
 import ./listing { Listing }
 import ./outlook { Outlook }
-import ./term { Term }
+import ./term { Term, Value }
+import ./trial
 
 // Every screen but the ranking is about the selected policy.
 pub type Screen = ranking | policy | chart(Chart) | terms(TermsScreen)
@@ -14,14 +15,22 @@ pub data TermsScreen {
   outlook: Frozen<Outlook>,
   is_from_policy: Bool,
   selected: Term = :premium,
+  field: Field? = none,
 }
+
+// A value that's being typed for the selected term, and why the last one was refused.
+pub data Field { typed: Text = "", refusal: Text? = none }
 
 // Each case holds the row that its cursor is on.
 pub type Picker = year(Size) | coverage(Size)
 
 pub data App {
   // The state is copied for each key, so anything large is frozen.
+  loaded: Frozen<Catalog>,
+  // Its catalog has any terms that are being tried. Every cost and rank comes from here.
   listing: Frozen<Listing>,
+  // The positions of the policies that have such terms.
+  on_trial: List<Size> = [],
   // These depend on the files alone, so they're found just once.
   unneeded_coverages: Frozen<List<Text>>,
   // A row of the listing, or 0 if that's empty.
@@ -34,7 +43,8 @@ pub data App {
 
 pub fn App.new(take source: Catalog) -> App {
   unneeded_coverages = Frozen.of(source.unneeded_coverages())
-  App { listing: Frozen.of(Listing.new(Frozen.of(source), [], 0)), unneeded_coverages }
+  loaded = Frozen.of(source)
+  App { loaded, listing: Frozen.of(Listing.new(loaded, [], 0)), unneeded_coverages }
 }
 
 pub fn App.open_policy(edit self) {
@@ -112,6 +122,35 @@ pub fn App.toggle_coverage(edit self, coverage: Text) {
   }
 
   @relist(Listing.new(@listing.catalog, required, @listing.year_index))
+}
+
+// Gives the selected policy this value, on top of any other trials.
+pub fn App.try_value(edit self, value: Value) {
+  require @selected < @listing.rows.size
+
+  @use_terms(Frozen.of(trial.with_value(@listing.catalog, @listing.rows[@selected].policy, value)))
+}
+
+pub fn App.end_trials(edit self) { @use_terms(@loaded) }
+
+fn App.use_terms(edit self, take source: Frozen<Catalog>) {
+  @on_trial = trial.changed_policies(@loaded.policies, source.policies)
+  @relist(Listing.new(source, @listing.required, @listing.year_index))
+}
+
+pub fn App.is_typing(self) -> Bool { @screen is :terms(shown) and shown.field is not none }
+
+// Tries the field's value and closes it, or leaves it open with the reason for refusing that.
+pub fn App.submit_field(edit self) {
+  :terms(shown) = edit @screen else panic("only that screen has a field")
+  edit field = shown.field else panic("the field is open")
+  value = shown.selected.read_typed(field.typed) catch mistake {
+    field.refusal = mistake.message
+    return
+  }
+
+  shown.field = none
+  @try_value(value)
 }
 
 // The selection stays on its policy wherever that moves, or goes to the top if it's filtered out.

@@ -1,6 +1,7 @@
 // One policy's terms: what each would have to be for a win, and how the policy does in each year.
 import extra/term_ui as ui
-import ./app { App, TermsScreen }
+import extra/tui { Style }
+import ./app { App, Field, TermsScreen }
 import ./listing { Listing }
 import ./need { Need }
 import ./outlook { Placing }
@@ -13,51 +14,94 @@ const column_gap = 2
 pub fn show(edit state: App) {
   listed = state.listing
   offer = listed.policy_at(state.selected)
+  loaded = state.loaded.policies[listed.rows[state.selected].policy]
   :terms(shown) = edit state.screen else panic("this is the screen that's open")
-  ui.panel(
-    "What it takes for {wording.full_name(offer)} to win",
-    height: :fill,
-    padding: (1, 0),
-    () => {
-      shown.selected = terms_table(shown, offer)
-      ui.separator()
-      ui.with_size((_, rows) => show_years(listed, shown.outlook.placings, rows))
-    },
-  )
 
+  var is_submitted = false
+  title = "What it takes for {wording.full_name(offer)} to win"
+  ui.panel(title, height: :fill, padding: (1, 0), () => {
+    terms_table(edit shown, term_rows(offer, loaded, shown.outlook.needs))
+    if edit shown.field is some(field) {
+      is_submitted = show_field(edit field, shown.selected)
+    } else {
+      ui.separator()
+    }
+
+    ui.with_size((_, rows) => show_years(listed, shown.outlook.placings, rows))
+  })
+
+  if shown.field is not none {
+    if ui.is_pressed(:escape, help: "cancel") { shown.field = none }
+    if is_submitted { state.submit_field() }
+    return
+  }
+
+  if ui.is_pressed(:enter, help: "try a value") { shown.field = Field {} }
   if ui.is_pressed(:char('y'), help: "year") { state.picker = :year(listed.year_index) }
   if ui.is_pressed(:escape, help: "back") { state.close_terms() }
 }
 
-table Column | title: Str | align: ui.Align {
-  term       | "Term"     | :left
-  value      | " Value"   | :right
-  need       | " To win"  | :left
+// Returns true at Enter.
+fn show_field(edit field: Field, edited: Term) -> Bool {
+  var is_submitted = false
+  ui.row(gap: 1, () => {
+    ui.label("{edited.title} to try:", style: wording.tried)
+    is_submitted = ui.text_input("value", edit field.typed)
+  })
+
+  if field.refusal is some(reason) { ui.text(reason, style: wording.losing) }
+  is_submitted
 }
 
-// Returns the term that's now selected.
-fn terms_table(shown: TermsScreen, offer: Policy) -> Term {
-  columns = Column.all.map(c => ui.TableColumn { title: c.title, width: :fit, align: c.align })
-  height: ui.Length = :fixed(1 + Term.all.size)
+// `loaded` is empty unless the term is being tried.
+data TermRow { title: Text, value: Text, loaded: Text, need: Text }
+
+fn term_rows(offer: Policy, loaded: Policy, needs: [Need]) -> List<TermRow> {
+  Term.all.map(shown => {
+    (value, was) = (shown.value_in(offer), shown.value_in(loaded))
+    TermRow {
+      title: shown.title,
+      value: value_text(value),
+      loaded: if value == was { "" } else { "(loaded {value_text(was)})" },
+      need: need_text(needs[Int(shown)]),
+    }
+  })
+}
+
+const term_columns = [
+  ui.TableColumn { title: "Term", width: :fit },
+  ui.TableColumn { title: " Value", width: :fit, align: :right },
+  ui.TableColumn { title: "", width: :fit },
+  ui.TableColumn { title: "To win", width: :fit },
+]
+
+fn terms_table(edit shown: TermsScreen, rows: [TermRow]) {
+  // An open field keeps the focus, and stays on its term.
+  is_active = shown.field is none
   chosen = ui.table_list(
     "terms",
-    columns,
-    Term.all.size,
+    term_columns,
+    rows.size,
     Int(shown.selected),
-    height: height,
-    (row, at) => {
-      column = Column.all[at]
-      text = match column {
-        :term => "{Term.all[row].title}"
-        :value => " {value_text(Term.all[row].value_in(offer))}"
-        :need => " {need_text(shown.outlook.needs[row])}"
-      }
-
-      ui.label(text, align: column.align)
-    },
+    takes_focus: is_active,
+    height: :fixed(1 + rows.size),
+    (at, column) => term_cell(rows[at], column),
   )
 
-  Term.all[chosen]
+  if is_active { shown.selected = Term.all[chosen] }
+}
+
+fn term_cell(row: TermRow, column: Size) {
+  match column {
+    0 => ui.label(row.title)
+    1 => ui.label(
+      row.value,
+      style: if row.loaded.is_empty() { Style {} } else { wording.tried },
+      align: :right,
+    )
+    2 => ui.label(row.loaded)
+    else => ui.label(row.need)
+  }
 }
 
 fn value_text(value: Value) -> Text {

@@ -1,8 +1,9 @@
-// The screen of what it takes to win, at 80 by 24.
+// The screen of what it takes to win, and trials, at 80 by 24.
 import ./catalog { Catalog }
 import ./samples
 import ./view
 
+const up = "\x1b[A"
 const down = "\x1b[B"
 const home = "\x1b[H"
 const end = "\x1b[F"
@@ -118,4 +119,105 @@ test "if the years don't all fit, the chosen one is in view and the rest are cou
   expect program.shows("Year {chosen} 96.00 1 -84.00")
   expect in_view == if count <= 11 { count } else { 10 }
   expect program.shows("{count - in_view} more years left out") == (count > 11)
+}
+
+const essential_line = "Trying other terms for: Essential (Burrow)"
+
+// Essential is eighth, and its yearly deductible is the third row.
+const try_essential = "{down.repeat(7)}w{down}{down}\r100\r"
+
+fn Program.top(self) -> Str { @text.cut('\n').0 }
+
+test "the walk through two trials in README.md" {
+  var program = after("{down.repeat(7)}w")
+  expect program.shows("Typical year 1,028.73 8 +397.58") and program.text.count("not alone") == 6
+
+  program.press("{down}{down}\r100\r")
+  expect program.top() == essential_line
+  expect program.selection == "Yearly deductible 100.00 (loaded 500.00) not alone"
+  expect program.shows("Typical year 748.73 2 +117.58")
+  expect program.shows("Premium 264.00 at most 146.41")
+  expect program.shows("Customer's share 30% at most 15.58%")
+
+  program.press("{up}{up}\r146.42\r")
+  expect program.shows("Typical year 631.15 =1 0.00")
+  program.press(escape)
+  expect program.selection == "=1 Essential Burrow 146.42 484.73 631.15 cheapest"
+  expect program.shows("{program.selection}\n=1 Everyday Northpaw 420.00 211.15 631.15 cheapest")
+
+  program.press("w\r146.41\r")
+  expect program.shows("Typical year 631.14 1 -0.01")
+
+  program.press("u")
+  expect program.text == after("{down.repeat(7)}w").text
+  program.press(escape)
+  expect program.selection == "8 Essential Burrow 264.00 764.73 1,028.73 +397.58"
+  expect program.text == after(down.repeat(7)).text
+}
+
+test "a rival's trial counts everywhere, adds up with others and outlasts a filter" {
+  var program = after("{down.repeat(6)}w\r800\r{escape}{home}w")
+  expect program.shows("Premium 420.00 at most 588.84")
+  program.press("{escape}\r")
+  expect program.shows("Rank 1 of 9: 168.85 less than Premier (Tailwind)")
+
+  program.press("\r")
+  expect program.top() == "Trying other terms for: Premier (Tailwind)"
+  expect program.text.contains("Wins at 50 of these 51 sizes\nSteps of 20.00 in Checkup")
+  expect program.shows("0.00 980.00 Everyday (Northpaw)")
+
+  program.press("{escape}{escape}{try_essential}{escape}f{end} \r")
+  expect program.top() == "{essential_line}, Premier (Tailwind)"
+  program.press("{down}w\r960\r")
+  expect program.top() == essential_line and not program.text.contains("loaded")
+}
+
+test "a refused value changes nothing, and the field stays open with the reason" {
+  (row, typed, reason) = each(
+    (3, "0.2", "may be a fraction"),
+    (3, "101", "has to be from 0 to 100"),
+    (0, "1.500", "has to be an amount"),
+    (0, "q", "has to be an amount"),
+    (0, "", "premium is blank"),
+  )
+
+  var program = after("w{down.repeat(row)}\r{typed}\r")
+  expect program.shows("{Term.all[row].title} to try: {typed}".trim())
+  expect program.text.contains(reason) and not program.session.has_quit()
+  program.press(escape)
+  expect program.text == after("w").text and program.shows("Typical year 631.15 1 -200.60")
+
+  program.press("\r")
+  expect program.shows("{Term.all[row].title} to try:") and not program.text.contains(reason)
+}
+
+test "a blank limit is no limit" {
+  program = after("w{end}\r\r")
+  expect program.selection.starts_with("Yearly limit no limit (loaded 2,000.00)")
+  expect program.shows("One big accident 1,432.00 3 +472.00")
+}
+
+test "a field takes every letter, stays on its term, and can be mended with Backspace" {
+  var program = after("{try_essential}\r\t{down}5uyqw\r")
+  expect program.shows("Yearly deductible to try: 5uyqw") and program.top() == essential_line
+  expect program.shows("enter try it escape cancel")
+  program.press("{"\x7f".repeat(4)}0\r")
+  expect program.selection.starts_with("Yearly deductible 50.00 (loaded 500.00)")
+}
+
+test "the loaded value ends a trial, however it's written" {
+  expect after("{try_essential}\r{each("500", " 500.0")}\r").text == after("{down.repeat(7)}w").text
+  expect after("w{down}\r5\r\r{each("", "0")}\r").text == after("w").text
+}
+
+test "u ends all trials on any screen but a chart, and is in the hints there" {
+  keys = each("", "\r", "w")
+  var program = after("w\r1\r{escape}{try_essential}{escape}y{end}\r{keys}")
+  expect program.top() == "{essential_line}, Everyday (Northpaw)"
+  expect program.text.contains("u undo trials q quit")
+  program.press("u")
+  expect program.text == after("{down.repeat(7)}y{end}\r{keys}").text
+
+  charted = after("{try_essential}{escape}\r\ru")
+  expect charted.top() == essential_line and not charted.text.contains("undo")
 }

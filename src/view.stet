@@ -10,6 +10,7 @@ import ./terms_view
 import ./wording
 
 pub fn show(edit state: App) {
+  if not state.on_trial.is_empty() { trial_line(state) }
   heading(state.listing)
   match state.screen {
     :ranking => ranking_view.show(edit state)
@@ -18,9 +19,27 @@ pub fn show(edit state: App) {
     :terms(_) => terms_view.show(edit state)
   }
 
-  if ui.is_pressed(:char('q'), help: "quit") { ui.quit() }
-  ui.key_help()
+  if state.is_typing() {
+    // `key_help` would leave out Enter, which is the field's own key.
+    ui.label("enter try it  escape cancel", style: wording.muted)
+  } else {
+    common_keys(edit state)
+    ui.key_help()
+  }
+
   pickers.show(edit state)
+}
+
+fn common_keys(edit state: App) {
+  // A chart keeps its own copy of the listing, so the terms mustn't change under it.
+  can_undo = not state.on_trial.is_empty() and state.screen is not :chart(_)
+  if can_undo and ui.is_pressed(:char('u'), help: "undo trials") { state.end_trials() }
+  if ui.is_pressed(:char('q'), help: "quit") { ui.quit() }
+}
+
+fn trial_line(state: App) {
+  names = state.on_trial.map(at => wording.full_name(state.loaded.policies[at]))
+  ui.label(" Trying other terms for: {names.join(", ")}", style: wording.tried)
 }
 
 fn heading(listed: Listing) {

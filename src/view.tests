@@ -102,7 +102,8 @@ test "q quits from wherever the other keys lead" (choices: [u8; 12]) {
     send_choice(edit session, choice)
   }
 
-  session.send_keys("q")
+  // In a field, q is typed.
+  session.send_keys(if state.is_typing() { "{escape}q" } else { "q" }, uses_alt: false)
   _ = render(edit session, edit state)
   expect session.has_quit()
 }

@@ -10,6 +10,7 @@ pub const muted = Style { dim: true }
 pub const winning = Style { color: :green }
 pub const tied = Style { color: :yellow }
 pub const losing = Style { color: :red }
+pub const tried = Style { color: :magenta, bold: true }
 
 // A gap is a policy's cost less its rival's.
 pub fn gap_style(gap: Money) -> Style {
