@@ -8,6 +8,7 @@ import ./catalog { Catalog, Year }
 import ./chart { Chart }
 import ./money { Amount, Money }
 import ./policy { Claim, Policy }
+import ./term { Term, Value }
 import ./view
 import ./wording { cash }
 
@@ -111,7 +112,12 @@ fn check_screens(edit rng: Rng) {
   var state = App.new(random_catalog(edit rng)), session = ui.Session.new((80, 24))
   (state.selected, state.selected_claim) = (rng.below(3), rng.below(3))
 
-  ranking = press(edit session, edit state, ["", "f \r"][rng.below(2)])
+  check_from_ranking(edit session, edit state, ["", "f \r"][rng.below(2)])
+}
+
+// Checks the ranking that these keys lead to, and then the selected policy and its chart.
+fn check_from_ranking(edit session: ui.Session, edit state: App, keys: Str) {
+  ranking = press(edit session, edit state, keys)
   ranking.check_ranking(state)
   opened = press(edit session, edit state, "\r")
   opened.check_policy(state)
@@ -126,10 +132,61 @@ test "80 by 24 is room enough" (seed: u64) {
   for _ in 0..10 { check_screens(edit rng) }
 }
 
+// Returns none for a share, or for no limit.
+fn amount_in(value: Value) -> Money? {
+  match value {
+    :premium(amount) | :claim_deductible(amount) | :yearly_deductible(amount) => amount
+    :claim_limit(limit) | :yearly_limit(limit) => try limit
+    :customer_percent(_) => none
+  }
+}
+
+fn Screen.check_terms(self, state: App) {
+  :terms(shown) = state.screen else panic("there's a rival")
+  at = state.listing.rows[state.selected].policy
+  var values = [state.loaded, state.listing.catalog].flat_map(
+    source => Term.all.map(row => row.value_in(source.policies[at]))
+  )
+  for needed in shown.outlook.needs {
+    if needed is :up_to(value) { values.push(value) }
+  }
+
+  expect_amounts(@text, values.filter_map(value => amount_in(value)))
+  expect Term.all.all(row => @text.contains(row.title))
+
+  placed = shown.outlook.placings[state.listing.year_index]
+  expect_amounts(@text, [placed.total, placed.gap])
+  expect state.is_typing() or @text.contains("more years left out")
+}
+
+test "80 by 24 is room enough for a trial of every term, under a filter and a warning" (seed: u64) {
+  set_time_limit(120s)
+  var rng = random.new(seed), source = random_catalog(edit rng)
+  source.years[0].claims[2].coverage = "mold"
+  source.years = List.filled(20, source.years[0])
+  var state = App.new(source), session = ui.Session.new((80, 24))
+  state.choose_year(rng.below(20))
+  _ = press(edit session, edit state, "f \rw")
+
+  digits = [4 + rng.below(11), 14][rng.below(2)]
+  for row in Term.all {
+    typed = if row is :customer_percent { "12.34" } else { random_amount(edit rng, digits).text() }
+    refused = press(edit session, edit state, "\r{typed}x\r")
+    refused.check_terms(state)
+    expect refused.text.contains("but has to be")
+    tried = press(edit session, edit state, "\x7f\r\x1b[B")
+    tried.check_terms(state)
+  }
+
+  expect not state.on_trial.is_empty()
+  check_from_ranking(edit session, edit state, "\x1b")
+}
+
 test "the terms and the causes never push the selected claim out of view" (seed: u64) {
   set_time_limit(120s)
   var rng = random.new(seed)
   var state = App.new(random_catalog(edit rng)), session = ui.Session.new((80, 24))
+  if each(false, true) { state.try_value(:customer_percent(12.34)) }
   session.send_keys("f \r\r")
   for columns in [40, 41 + rng.below(60)] {
     for rows in 18..30 {

@@ -19,8 +19,8 @@ pub fn show(edit state: App) {
 
   var is_submitted = false
   title = "What it takes for {wording.full_name(offer)} to win"
-  ui.panel(title, height: :fill, padding: (1, 0), () => {
-    terms_table(edit shown, term_rows(offer, loaded, shown.outlook.needs))
+  ui.panel(title, height: :fill, padding: (1, 0), () => ui.with_size((room, _) => {
+    terms_table(edit shown, term_rows(offer, loaded, shown.outlook.needs), room)
     if edit shown.field is some(field) {
       is_submitted = show_field(edit field, shown.selected)
     } else {
@@ -28,7 +28,7 @@ pub fn show(edit state: App) {
     }
 
     ui.with_size((_, rows) => show_years(listed, shown.outlook.placings, rows))
-  })
+  }))
 
   if shown.field is not none {
     if ui.is_pressed(:escape, help: "cancel") { shown.field = none }
@@ -53,8 +53,8 @@ fn show_field(edit field: Field, edited: Term) -> Bool {
   is_submitted
 }
 
-// `loaded` is empty unless the term is being tried.
-data TermRow { title: Text, value: Text, loaded: Text, need: Text }
+// `loaded` is none unless the term is being tried.
+data TermRow { title: Text, value: Text, loaded: Text?, need: Text }
 
 fn term_rows(offer: Policy, loaded: Policy, needs: [Need]) -> List<TermRow> {
   Term.all.map(shown => {
@@ -62,45 +62,66 @@ fn term_rows(offer: Policy, loaded: Policy, needs: [Need]) -> List<TermRow> {
     TermRow {
       title: shown.title,
       value: value_text(value),
-      loaded: if value == was { "" } else { "(loaded {value_text(was)})" },
+      loaded: if value == was { none } else { value_text(was) },
       need: need_text(needs[Int(shown)]),
     }
   })
 }
 
-const term_columns = [
-  ui.TableColumn { title: "Term", width: :fit },
-  ui.TableColumn { title: " Value", width: :fit, align: :right },
-  ui.TableColumn { title: "", width: :fit },
-  ui.TableColumn { title: "To win", width: :fit },
-]
+table Column | title: Str | align: ui.Align {
+  term       | "Term"     | :left
+  value      | "Value"    | :right
+  loaded     | ""         | :left
+  need       | "To win"   | :left
+}
 
-fn terms_table(edit shown: TermsScreen, rows: [TermRow]) {
+// With `is_stacked`, a loaded value goes under the tried one, and not beside it.
+fn Column.lines(self, row: TermRow, is_stacked: Bool) -> List<Text> {
+  match (self, row.loaded) {
+    (:term, some(_)) if is_stacked => [row.title, "  loaded"]
+    (:term, _) => [row.title]
+    (:value, some(was)) if is_stacked => [row.value, was]
+    (:value, _) => [row.value]
+    (:loaded, some(was)) if not is_stacked => ["(loaded {was})"]
+    (:loaded, _) => []
+    (:need, _) => [row.need]
+  }
+}
+
+fn Column.width(self, rows: [TermRow], is_stacked: Bool) -> Size {
+  var widest: Size = @title.size
+  for line in rows.flat_map(row => @lines(row, is_stacked)) { widest = max(widest, line.size) }
+  widest
+}
+
+fn terms_table(edit shown: TermsScreen, rows: [TermRow], room: Size) {
+  // Each column has a space or the scroll bar after it.
+  is_stacked = Column.all.sum(column => column.width(rows, is_stacked: false) + 1) > room
+  columns = Column.all.map(c => ui.TableColumn {
+    title: c.title,
+    width: :fixed(c.width(rows, is_stacked)),
+    align: c.align,
+  })
+
   // An open field keeps the focus, and stays on its term.
   is_active = shown.field is none
   chosen = ui.table_list(
     "terms",
-    term_columns,
+    columns,
     rows.size,
     Int(shown.selected),
     takes_focus: is_active,
-    height: :fixed(1 + rows.size),
-    (at, column) => term_cell(rows[at], column),
+    height: :fixed(1 + rows.sum(row => Column.value.lines(row, is_stacked).size)),
+    (row, at) => term_cell(rows[row], Column.all[at], is_stacked),
   )
 
   if is_active { shown.selected = Term.all[chosen] }
 }
 
-fn term_cell(row: TermRow, column: Size) {
-  match column {
-    0 => ui.label(row.title)
-    1 => ui.label(
-      row.value,
-      style: if row.loaded.is_empty() { Style {} } else { wording.tried },
-      align: :right,
-    )
-    2 => ui.label(row.loaded)
-    else => ui.label(row.need)
+fn term_cell(row: TermRow, column: Column, is_stacked: Bool) {
+  style = if column is :value and row.loaded is not none { wording.tried } else { Style {} }
+  for at, line in column.lines(row, is_stacked) {
+    ui.label(line, style: if at == 0 { style } else { Style {} }, align: column.align)
   }
 }
 

@@ -221,3 +221,12 @@ test "u ends all trials on any screen but a chart, and is in the hints there" {
   charted = after("{try_essential}{escape}\r\ru")
   expect charted.top() == essential_line and not charted.text.contains("undo")
 }
+
+test "a loaded value that doesn't fit beside the tried one goes under it" {
+  rows = "A,,1000000000000,fire,,,,,\nB,,1000000000000,fire,,,,,"
+  source = Catalog.read("{samples.policies_csv.lines()[0]}\n{rows}", samples.claims_csv)
+  expect after("w\r999999999999\r", source).selection == """
+    Premium 999,999,999,999.00 at most 999,999,999,999.99
+    loaded 1,000,000,000,000.00
+    """
+}
