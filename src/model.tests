@@ -15,6 +15,24 @@ pub data Plan {
   yearly_limit: Int?,
 }
 
+// In the order of their rows on the screen.
+pub fn Plan.terms(self) -> List<Int?> {
+  [@premium, @claim_deductible, @yearly_deductible, @share, @claim_limit, @yearly_limit]
+}
+
+pub const share_row = 3
+
+pub fn Plan.with_term(self, row: Int, value: Int?) -> Plan {
+  match row {
+    0 => Plan { ..self, premium: value else panic("a premium can't be blank") }
+    1 => Plan { ..self, claim_deductible: value else 0 }
+    2 => Plan { ..self, yearly_deductible: value else 0 }
+    3 => Plan { ..self, share: value else 0 }
+    4 => Plan { ..self, claim_limit: value }
+    else => Plan { ..self, yearly_limit: value }
+  }
+}
+
 pub data Loss { peril: Peril, cents: Int }
 
 // The totals of all the losses so far. One loss's part is the difference that it makes to them.
@@ -86,7 +104,7 @@ pub fn unneeded(plans: [Plan], years: [List<Loss>]) -> List<Peril> {
 
 pub fn cash(cents: Int) -> Text { "{(cents / 100).with_commas()}.{(cents % 100).zero_pad(2)}" }
 
-fn cell(cents: Int?) -> Text {
+pub fn cell(cents: Int?) -> Text {
   if cents is some(n) { cash(n).replace(",", "") } else { "" }
 }
 
@@ -94,16 +112,8 @@ pub fn policies_csv(plans: [Plan]) -> Text {
   var file = "policy,insurer,covers,premium,claim_deductible,yearly_deductible,"
   file.add("customer_percent,claim_limit,yearly_limit\n")
   for plan in plans {
-    numbers: List<Int?> = [
-      plan.premium,
-      plan.claim_deductible,
-      plan.yearly_deductible,
-      plan.share,
-      plan.claim_limit,
-      plan.yearly_limit,
-    ]
     covers = plan.covers.map(peril => peril.name).join(";")
-    file.add("{plan.name},,{covers},{numbers.map(n => cell(n)).join(",")}\n")
+    file.add("{plan.name},,{covers},{plan.terms().map(n => cell(n)).join(",")}\n")
   }
 
   file
@@ -138,6 +148,38 @@ pub data Window { start: Int, step: Int, cursor: Int }
 fn wins(listed: [Plan], own: Int, losses: [Loss]) -> Bool {
   cost = listed[own].cost(losses)
   listed.count(plan => plan.cost(losses) <= cost) == 1
+}
+
+pub fn term_text(row: Int, value: Int?) -> Text {
+  number = value else return "no limit"
+  if row == share_row { "{cash(number).trim_suffix("0").trim_suffix(".0")}%" } else { cash(number) }
+}
+
+// What the term in this row has to be for a win.
+pub fn need(listed: [Plan], own: Int, losses: [Loss], row: Int) -> Text {
+  (best, worst) = if row > share_row {
+    (trillion, 0)
+  } else {
+    (0, if row == share_row { 100_00 } else { trillion })
+  }
+
+  if wins_with(listed, own, losses, row, worst) { return "any" }
+  if not wins_with(listed, own, losses, row, best) { return "not alone" }
+
+  // Give way for as long as it still wins, in ever smaller steps.
+  var value = best
+  for digit in reverse 0.."{max(best, worst) - 1}".size {
+    step = (worst - best).sign() * Int.pow(10, digit)
+    while wins_with(listed, own, losses, row, value + step) { value += step }
+  }
+
+  "{if best < worst { "at most" } else { "at least" }} {term_text(row, value)}"
+}
+
+fn wins_with(listed: [Plan], own: Int, losses: [Loss], row: Int, value: Int) -> Bool {
+  var tried = copy listed
+  tried[own] = listed[own].with_term(row, value)
+  wins(tried, own, losses)
 }
 
 // The neighboring pairs of this step's 51 sizes in which the policy wins at one and not the other.

@@ -44,17 +44,25 @@ fn Screen.expect_lines(self, lines: [Text]) {
 
 // The files, and what the user has chosen so far.
 data Visit {
+  // With any terms that are being tried.
   plans: List<Plan>,
+  // The plans as they were loaded, once a value has been tried.
+  loaded: List<Plan>? = none,
   years: List<List<Loss>>,
   year: Int = 0,
   ticked: List<Peril> = [],
   row: Int = 0,
   loss: Int = 0,
+  has_trials: Bool = false,
 }
 
 fn Visit.losses(self) -> [Loss] { @years[@year] }
 
 fn Visit.listed(self) -> List<Plan> { model.ranked(@plans, @ticked, @losses()) }
+
+fn Visit.as_loaded(self, plan: Plan) -> Plan {
+  (@loaded else @plans).first_where(other => other.name == plan.name) else panic("it was loaded")
+}
 
 fn rank_of(cost: Int, costs: [Int]) -> Int { 1 + costs.count(other => other < cost) }
 
@@ -86,6 +94,13 @@ fn Visit.check_heading(self, screen: Screen, unneeded: [Peril] = []) {
       else => "Y{@year}: {@losses().size} claims, {lost} in losses"
     },
   ]
+
+  tried = @plans.filter(plan => plan != @as_loaded(plan)).map(plan => plan.name)
+  if not tried.is_empty() {
+    lines.insert(0, "Trying other terms for: {tried.join(", ")}")
+  }
+
+  expect screen.text.lines()[0] == lines[0]
 
   if not @ticked.is_empty() {
     lines.push("Must cover: {@ticked.map(peril => peril.name).join(", ")}")
@@ -216,6 +231,40 @@ fn left_over(plan: Plan, used: Ledger) -> Text {
     (0, some(limit)) => "Left for the year: {limit} of the limit"
     (_, some(limit)) => "Left for the year: {deductible}, {limit} of the limit"
   }
+}
+
+const term_titles: [Str] = [
+  "Premium",
+  "Deductible per claim",
+  "Yearly deductible",
+  "Customer's share",
+  "Limit per claim",
+  "Yearly limit",
+]
+
+fn Visit.check_terms(self, selected: Int, screen: Screen) {
+  @check_heading(screen)
+  listed = @listed()
+  plan = listed[@row]
+  rows = List.filled_by(6, row => {
+    (value, was) = (plan.terms()[row], @as_loaded(plan).terms()[row])
+    note = if value == was { "" } else { " (loaded {model.term_text(row, was)})" }
+    needed = model.need(listed, @row, @losses(), row)
+    "{term_titles[row]} {model.term_text(row, value)}{note} {needed}"
+  })
+
+  var years: List<Text> = ["", "Sample year Yearly cost Rank vs. best rival"]
+  for year, losses in @years {
+    costs = listed.map(other => other.cost(losses))
+    cost = costs[@row]
+    mark = if costs.count(other => other == cost) > 1 { "=" } else { "" }
+    gap = cost - costs[rival_of(@row, costs)]
+    years.push("Y{year} {cash(cost)} {mark}{rank_of(cost, costs)} {signed(gap)}")
+  }
+
+  headings: List<Text> = ["What it takes for {plan.name} to win", "Term Value To win"]
+  screen.expect_lines(headings + rows + years + [""])
+  expect screen.selection == rows[selected]
 }
 
 // What each listed policy costs at each of the window's sizes.
@@ -411,6 +460,43 @@ fn Visit.jump(self, edit window: Window, by: Int) {
   if stretches.get(current + by) is some(stretch) { window.cursor = stretch.from }
 }
 
+// Tries a value that one of the plans was loaded with, which often makes a tie or ends a trial.
+fn Visit.try_term(edit self, edit rng: Rng, row: Int) -> Text {
+  before = @listed()
+  loaded = copy (@loaded else @plans)
+  value = pick(edit rng, loaded).terms()[row]
+  at = @plans.find(before[@row]) else panic("it's one of them")
+  @plans[at] = before[@row].with_term(row, value)
+  @loaded = loaded
+  @follow(before)
+  "\r{model.cell(value)}\r"
+}
+
+fn Visit.undo(edit self) -> Text {
+  before = @listed()
+  if @loaded.take() is some(loaded) { @plans = loaded }
+  @follow(before)
+  "u"
+}
+
+// The trials that this leaves are checked on the other screens too.
+fn browse_terms(edit rng: Rng, edit visit: Visit, edit program: Program) {
+  var selected = 0
+  visit.check_terms(selected, program.press("w"))
+  for _ in 0..5 {
+    keys = match rng.below(8) {
+      0 => visit.pick_year(edit rng)
+      1 => visit.undo()
+      else => {
+        selected = rng.below(6)
+        "{home}{down.repeat(selected)}{visit.try_term(edit rng, selected)}"
+      }
+    }
+
+    visit.check_terms(selected, program.press(keys))
+  }
+}
+
 fn browse_ranking(edit rng: Rng, edit visit: Visit, edit program: Program) {
   for _ in 0..3 {
     keys = match rng.below(5) {
@@ -420,6 +506,16 @@ fn browse_ranking(edit rng: Rng, edit visit: Visit, edit program: Program) {
     }
 
     visit.check_ranking(program.press(keys))
+  }
+
+  if visit.has_trials and rng.below(4) == 0 {
+    keys = visit.undo()
+    visit.check_ranking(program.press(keys))
+  }
+
+  if visit.has_trials and visit.listed().size >= 2 and rng.below(2) == 0 {
+    browse_terms(edit rng, edit visit, edit program)
+    visit.check_ranking(program.press(escape))
   }
 
   if visit.listed().is_empty() { return visit.check_ranking(program.press("\r")) }
@@ -437,6 +533,11 @@ fn browse_policy(edit rng: Rng, edit visit: Visit, edit program: Program) {
     }
 
     visit.check_policy(program.press(keys))
+  }
+
+  if visit.has_trials and visit.listed().size >= 2 and rng.below(4) == 0 {
+    browse_terms(edit rng, edit visit, edit program)
+    visit.check_policy(program.press(escape))
   }
 
   if visit.listed().size < 2 or visit.losses().is_empty() {
@@ -458,8 +559,9 @@ fn Visit.start(self) -> Program {
   Program { state: App.new(source), session: ui.Session.new((140, 32)) }
 }
 
-fn browse(seed: u64) {
-  var rng = random.new(seed), visit = random_visit(edit rng), program = visit.start()
+fn browse(seed: u64, has_trials: Bool = false) {
+  var rng = random.new(seed), visit = Visit { ..random_visit(edit rng), has_trials }
+  var program = visit.start()
   visit.check_ranking(program.press(""))
   for _ in 0..3 { browse_ranking(edit rng, edit visit, edit program) }
 }
@@ -467,6 +569,11 @@ fn browse(seed: u64) {
 test "every screen agrees with the model" (seed: u64) {
   set_time_limit(120s)
   browse(seed)
+}
+
+test "every screen agrees with the model while other terms are tried" (seed: u64) {
+  set_time_limit(120s)
+  browse(seed, has_trials: true)
 }
 
 // The visits above seldom leave two coverages unneeded, so they say little about the order.

@@ -17,18 +17,18 @@ fn wait_for(terminal: net.Conn, edit screen: tui.Pane, text: Str) {
 }
 
 // Writes far more than a team would load. Each policy costs 1 more than the one before it.
-fn write_files(covers: Str, coverage: Str, claim_count: Size) {
+fn write_files(covers: Str, coverage: Str, claim_count: Size, year_count: Size = 1) {
   var policies = "policy,insurer,premium,covers,claim_deductible,yearly_deductible,"
   policies.add("customer_percent,claim_limit,yearly_limit\n")
   for n in 1..=2000 { policies.add("Plan {n},Acme,{n},{covers},,500,10,,\n") }
   io.save("policies.csv", policies)
 
-  row = "Smoky,Toaster,{coverage},100\n"
-  io.save("claims.csv", "year,description,coverage,amount\n{row.repeat(claim_count)}")
+  years = List.filled_by(year_count, n => "Smoky {n},Toaster,{coverage},100\n".repeat(claim_count))
+  io.save("claims.csv", "year,description,coverage,amount\n{years.join("")}")
 }
 
-// Opens the chart of the policy that these keys lead to.
-fn open_chart(keys: Str, verdict: Str, readout: Str) {
+// Runs the program, and waits for a text after each group of keys.
+fn visit(steps: [(Str, Str)]) {
   program = settings.program("PROGRAM") else panic("PROGRAM isn't set")
   options = exec.Start {
     input: :terminal,
@@ -43,10 +43,11 @@ fn open_chart(keys: Str, verdict: Str, readout: Str) {
   terminal = Exec.stream(child, :input) else panic("it has no terminal")
   var screen = tui.Pane.new(80, 24, 0)
   wait_for(terminal, edit screen, "2,000 of 2,000 policies")
-  terminal.add(keys.bytes)
-  wait_for(terminal, edit screen, verdict)
-  terminal.add("\r".bytes)
-  wait_for(terminal, edit screen, readout)
+  for (keys, text) in steps {
+    terminal.add(keys.bytes)
+    wait_for(terminal, edit screen, text)
+  }
+
   terminal.add("q".bytes)
 
   // Read to the end, since it can't end while the terminal's buffer is full.
@@ -56,13 +57,15 @@ fn open_chart(keys: Str, verdict: Str, readout: Str) {
 
 fn main() {
   write_files("theft;fire", "fire", 200)
-  open_chart(
-    "\x1b[B\r",
-    "Rank 2 of 2000: 1.00 more than Plan 1 (Acme)",
-    "At 100.00: costs 2,452.00, rank 2",
-  )
+  visit([
+    ("\x1b[B\r", "Rank 2 of 2000: 1.00 more than Plan 1 (Acme)"),
+    ("\r", "At 100.00: costs 2,452.00, rank 2"),
+  ])
 
   // Plan 1 always wins, so every rival has to be priced at every size of every candidate step.
   write_files(List.filled_by(12, n => "peril {10 + n}").join(";"), "peril 21", 50)
-  open_chart("\r", "Rank 1 of 2000", "Wins at 51 of these 51 sizes")
+  visit([("\r", "Rank 1 of 2000"), ("\r", "Wins at 51 of these 51 sizes")])
+
+  write_files("theft;fire", "fire", 50, year_count: 20)
+  visit([("w", "at most 1.99"), ("\r2001\r", "+1,999.00")])
 }
