@@ -161,6 +161,80 @@ pub fn Policy.yearly_cost(self, claims: [Claim]) -> Money {
   @premium + @settle(claims).sum(split => split.customer())
 }
 
+// No limit is more generous than any amount.
+pub spec fn is_limit_as_high(limit: Amount?, other: Amount?) -> Bool {
+  if limit is some(amount) { other is some(lower) and lower <= amount } else { true }
+}
+
+// True if the two cover the same, and each of this one's terms is at least as generous.
+pub spec fn Policy.is_as_generous(self, other: Policy) -> Bool {
+  @covers == other.covers
+    and @premium <= other.premium
+    and @claim_deductible <= other.claim_deductible
+    and @yearly_deductible <= other.yearly_deductible
+    and @customer_percent <= other.customer_percent
+    and is_limit_as_high(@claim_limit, other.claim_limit)
+    and is_limit_as_high(@yearly_limit, other.yearly_limit)
+}
+
+pub proof fn generous_terms_cost_no_more(better: Policy, worse: Policy, claims: [Claim]) {
+  require better.is_as_generous(worse)
+
+  claim if better.yearly_cost(claims) returns low and worse.yearly_cost(claims) returns high {
+    low <= high
+  }
+
+  if better.settle(claims) returns ours and worse.settle(claims) returns theirs {
+    stays_ahead(better, worse, claims, ours, theirs, claims.size)
+  }
+}
+
+spec fn is_settlement(policy: Policy, claims: [Claim], splits: [Split]) -> Bool {
+  splits.size == claims.size and every i in 0..claims.size {
+    follows_terms(policy, claims[i], splits[i], deducted(splits[..i]), paid_out(splits[..i]))
+  }
+}
+
+// Better terms may pay less on a late claim, having reached the yearly limit sooner. But after any
+// number of claims they've paid at least as much, and have no more of the deductible left.
+proof fn stays_ahead(
+  better: Policy,
+  worse: Policy,
+  claims: [Claim],
+  ours: [Split],
+  theirs: [Split],
+  count: Int,
+) {
+  require better.is_as_generous(worse), 0 <= count <= claims.size
+  require is_settlement(better, claims, ours), is_settlement(worse, claims, theirs)
+
+  claim paid_out(ours[..count]) >= paid_out(theirs[..count])
+  claim better.yearly_deductible.units - deducted(ours[..count])
+    <= worse.yearly_deductible.units - deducted(theirs[..count])
+
+  if count > 0 {
+    last = count - 1
+    stays_ahead(better, worse, claims, ours, theirs, last)
+    if better.covers.has(claims[last].coverage) {
+      rounding_keeps_order(
+        claims[last].amount.units - ours[last].deductible().units,
+        better.customer_percent.units,
+        claims[last].amount.units - theirs[last].deductible().units,
+        worse.customer_percent.units,
+      )
+    }
+  }
+}
+
+// Of a larger amount with a lower share for the customer, the insurer owes no less.
+proof fn rounding_keeps_order(larger: Int, lower: Int, smaller: Int, higher: Int) {
+  require 0 <= smaller <= larger, 0 <= lower <= higher <= 10_000
+
+  claim larger - (larger * lower + 5_000) / 10_000 >= smaller - (smaller * higher + 5_000) / 10_000
+
+  prove larger * (10_000 - lower) >= smaller * (10_000 - higher)
+}
+
 // Says of each claim whether the policy covers it.
 pub fn Policy.covered(self, claims: [Claim]) -> List<Bool> {
   claims.map(loss => @covers.has(loss.coverage))

@@ -1,6 +1,6 @@
 // The six terms of a policy that an insurer can change, and their values.
 import ./money { Amount, Percent }
-import ./policy { Policy }
+import ./policy { Policy, is_limit_as_high }
 import ./sheet { Row }
 
 // Each is named as its column in the file is.
@@ -33,6 +33,19 @@ pub spec fn Value.term(self) -> Term {
   }
 }
 
+// It's false for values of two different terms.
+pub spec fn Value.is_as_generous(self, other: Value) -> Bool {
+  match (self, other) {
+    (:premium(own), :premium(theirs)) => own <= theirs
+    (:claim_deductible(own), :claim_deductible(theirs)) => own <= theirs
+    (:yearly_deductible(own), :yearly_deductible(theirs)) => own <= theirs
+    (:customer_percent(own), :customer_percent(theirs)) => own <= theirs
+    (:claim_limit(own), :claim_limit(theirs)) => is_limit_as_high(own, theirs)
+    (:yearly_limit(own), :yearly_limit(theirs)) => is_limit_as_high(own, theirs)
+    else => false
+  }
+}
+
 pub fn Term.value_in(self, offer: Policy) -> Value {
   claim result.term() == self
 
@@ -50,6 +63,9 @@ pub fn Value.applied_to(self, take offer: Policy) -> Policy {
   claim every other: Term {
     other.value_in(result) == if other == @term() { self } else { other.value_in(old offer) }
   }
+
+  claim (result.name, result.insurer, result.covers)
+    == old (offer.name, offer.insurer, offer.covers)
 
   match self {
     :premium(premium) => Policy { ..offer, premium }
