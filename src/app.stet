@@ -24,24 +24,35 @@ pub data Field { typed: Text = "", refusal: Text? = none }
 // Each case holds the row that its cursor is on.
 pub type Picker = year(Size) | coverage(Size)
 
-pub data App {
+pub type App {
   // The state is copied for each key, so anything large is frozen.
-  loaded: Frozen<Catalog>,
+  pub readonly loaded: Frozen<Catalog>,
   // Its catalog has any terms that are being tried. Every cost and rank comes from here.
-  listing: Frozen<Listing>,
+  pub readonly listing: Frozen<Listing>,
   // The positions of the policies that have such terms.
-  on_trial: List<Size> = [],
+  pub readonly on_trial: List<Size> = [],
   // These depend on the files alone, so they're found just once.
-  unneeded_coverages: Frozen<List<Text>>,
+  pub readonly unneeded_coverages: Frozen<List<Text>>,
   // A row of the listing, or 0 if that's empty.
-  selected: Size = 0,
+  pub selected: Size = 0,
   // One of the year's claims, or 0 if it has none.
-  selected_claim: Size = 0,
-  screen: Screen = :ranking,
-  picker: Picker? = none,
+  pub selected_claim: Size = 0,
+  pub screen: Screen = :ranking,
+  pub picker: Picker? = none,
 }
+  claim @listing.catalog.years == @loaded.years and @listing.catalog.coverages == @loaded.coverages
+  claim @listing.catalog.policies.size == @loaded.policies.size
+  claim every at: Size {
+    @on_trial.has(at)
+      == (at < @loaded.policies.size and @listing.catalog.policies[at] != @loaded.policies[at])
+  }
+  claim every i in 1..@on_trial.size { @on_trial[i - 1] < @on_trial[i] }
+  // A tried term can't pass for a real one.
+  claim @on_trial.is_empty() == (@listing.catalog == @loaded)
 
 pub fn App.new(take source: Catalog) -> App {
+  claim result.loaded.value == old source and result.on_trial.is_empty()
+
   unneeded_coverages = Frozen.of(source.unneeded_coverages())
   loaded = Frozen.of(source)
   App { loaded, listing: Frozen.of(Listing.new(loaded, [], 0)), unneeded_coverages }
@@ -53,8 +64,19 @@ pub fn App.open_policy(edit self) {
 
 pub fn App.has_rival(self) -> Bool { @listing.rows.size >= 2 }
 
+// True unless the screen of what it takes has figures for another listing or policy.
+spec fn App.is_outlook_fresh(self) -> Bool {
+  if @screen is :terms(shown) {
+    shown.outlook.value == Outlook.new(@listing, @selected)
+  } else {
+    true
+  }
+}
+
 pub fn App.open_terms(edit self) {
   require @has_rival()
+
+  claim @screen is :terms(_) and @is_outlook_fresh()
 
   found = Frozen.of(Outlook.new(@listing, @selected))
   @screen = :terms(TermsScreen { outlook: found, is_from_policy: @screen is :policy })
@@ -103,6 +125,7 @@ pub fn App.chart_next_claim(edit self) {
 pub fn App.choose_year(edit self, year_index: Size) {
   claim @listing.catalog == old @listing.catalog and @listing.required == old @listing.required
   claim @listing.year_index == year_index
+  claim @is_outlook_fresh()
 
   @relist(Listing.new(@listing.catalog, @listing.required, year_index))
   @selected_claim = 0
@@ -128,14 +151,22 @@ pub fn App.toggle_coverage(edit self, coverage: Text) {
 pub fn App.try_value(edit self, value: Value) {
   require @selected < @listing.rows.size
 
-  @use_terms(Frozen.of(trial.with_value(@listing.catalog, @listing.rows[@selected].policy, value)))
+  spec tried = old @listing.rows[@selected].policy
+  claim trial.is_changed(@listing.catalog, old @listing.catalog, tried, value)
+  claim @loaded == old @loaded and @is_outlook_fresh()
+  claim @listing.required == old @listing.required
+    and @listing.year_index == old @listing.year_index
+
+  changed = trial.with_value(@listing.catalog, @listing.rows[@selected].policy, value)
+  @relist(Listing.new(Frozen.of(changed), @listing.required, @listing.year_index))
 }
 
-pub fn App.end_trials(edit self) { @use_terms(@loaded) }
+pub fn App.end_trials(edit self) {
+  claim @listing.catalog == old @loaded and @on_trial.is_empty() and @is_outlook_fresh()
+  claim @listing.required == old @listing.required
+    and @listing.year_index == old @listing.year_index
 
-fn App.use_terms(edit self, take source: Frozen<Catalog>) {
-  @on_trial = trial.changed_policies(@loaded.policies, source.policies)
-  @relist(Listing.new(source, @listing.required, @listing.year_index))
+  @relist(Listing.new(@loaded, @listing.required, @listing.year_index))
 }
 
 pub fn App.is_typing(self) -> Bool { @screen is :terms(shown) and shown.field is not none }
@@ -155,7 +186,11 @@ pub fn App.submit_field(edit self) {
 
 // The selection stays on its policy wherever that moves, or goes to the top if it's filtered out.
 fn App.relist(edit self, take next: Listing) {
+  proved require next.catalog.years == @loaded.years and next.catalog.coverages == @loaded.coverages
+  proved require next.catalog.policies.size == @loaded.policies.size
+
   claim @listing.value == old next
+  claim @loaded == old @loaded and @is_outlook_fresh()
   claim if old @listing.rows.get(@selected) is some(was)
       and @listing.rows.any(row => row.policy == was.policy) {
     @listing.rows[@selected].policy == was.policy
@@ -165,6 +200,7 @@ fn App.relist(edit self, take next: Listing) {
 
   followed = @listing.rows.get(@selected)?.policy
   @selected = next.rows.find_where(row => some(row.policy) == followed) else 0
+  @on_trial = trial.changed_policies(@loaded.policies, next.catalog.policies)
   @listing = Frozen.of(next)
   if edit @screen is :terms(shown) { shown.outlook = Frozen.of(Outlook.new(@listing, @selected)) }
 }

@@ -13,6 +13,15 @@ pub data Outlook { needs: List<Need>, placings: List<Placing> }
 pub fn Outlook.new(listed: Listing, own: Size) -> Outlook {
   require own < listed.rows.size and listed.rows.size >= 2
 
+  claim every varied: Term {
+    result.needs[Int(varied)] == need.to_win(listed, own, varied)
+  }
+
+  claim result.placings.size == listed.catalog.years.size
+  claim every year, placed in result.placings {
+    placed == placing(Listing.new(listed.catalog, listed.required, year), listed.rows[own].policy)
+  }
+
   Outlook {
     needs: Term.all.map(varied => need.to_win(listed, own, varied)),
     placings: List.filled_by(listed.catalog.years.size, year => {
@@ -23,6 +32,13 @@ pub fn Outlook.new(listed: Listing, own: Size) -> Outlook {
 
 // `policy` is a position in the list of all policies.
 fn placing(listed: Listing, policy: Size) -> Placing {
+  claim any row, standing in listed.rows {
+    (standing.policy, standing.total, standing.rank) == (policy, result.total, result.rank)
+      and result.is_tied == listed.is_tied(row)
+      and listed.best_rival(row) is some(best)
+      and result.gap.units == standing.total.units - listed.rows[best].total.units
+  }
+
   own = listed.rows.find_where(row => row.policy == policy)
     else panic("every year lists the same policies")
   rival = listed.best_rival(own) else panic("another policy is listed")
