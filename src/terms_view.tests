@@ -230,3 +230,21 @@ test "a loaded value that doesn't fit beside the tried one goes under it" {
     loaded 1,000,000,000,000.00
     """
 }
+
+test "no click takes the typing away from an open field" {
+  var program = after("w\r")
+  program.session.send_event(
+    each(program.session.active_events().filter(event => event is :mouse(_)))
+  )
+  program.press("q")
+  expect program.shows("Premium to try: q") and not program.session.has_quit()
+}
+
+test "a long ranking scrolls to wherever a trial, or its end, moves the selected policy" {
+  rows = List.filled_by(60, n => "P{n},,{n},fire,,,,,\n").join("")
+  source = Catalog.read("{samples.policies_csv.lines()[0]}\n{rows}", samples.claims_csv)
+  var program = after("w\r99\r{escape}", source)
+  expect program.selection.starts_with("60 P0 99.00")
+  program.press("u")
+  expect program.selection.starts_with("1 P0 0.00")
+}
