@@ -232,6 +232,7 @@ proof fn rounding_keeps_order(larger: Int, lower: Int, smaller: Int, higher: Int
 
   claim larger - (larger * lower + 5_000) / 10_000 >= smaller - (smaller * higher + 5_000) / 10_000
 
+  // That's so before the rounding, which is the same for both.
   prove larger * (10_000 - lower) >= smaller * (10_000 - higher)
 }
 
