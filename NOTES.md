@@ -1,7 +1,8 @@
 # Notes
 
 ## Open questions about the spec
-None.
+- What should `t` do when it takes away a coverage that the filter needs? The screen is to stay on the policy, but rule 5 takes it off the list. For now it does both: the filter is kept, and the policy stays open with its costs, but has no rank or rival.
+- May `t` take away a policy's last coverage, which a file can't do? For now it may. The policy then covers "nothing", and is priced as one whose coverages no claim needs.
 
 ## Rules that must always hold
 1. What the customer pays and what the insurer pays add up to each claim, to the cent, and neither is negative.
@@ -17,6 +18,8 @@ None.
 11. Each figure for a win is exact: the policy wins with it and with every more generous value, and with no less generous one. "Any" and "not alone" are true of every allowed value.
 12. During a trial, every cost, rank and win is what loading a file with those terms would give, and the screen says that it's a trial.
 13. With no trial, and after `u`, every cost, rank and win is as loaded.
+14. `t` changes one coverage of one policy, and no other term, policy or claim.
+15. The line at the top names a policy exactly when one of its terms, or its set of coverages, differs from what was loaded.
 
 ## Other rules
 - The deductible comes off first, the rest is shared, and a payout limit then caps what the insurer pays.
@@ -43,7 +46,11 @@ None.
 - A field holds a cell's contents: spaces around the value are ignored, and CSV's quotes are refused. The reason is the file's message without a line number, and stays until the next Enter.
 - While a field is open, `u` and `y` are typed into it too, and the selection can't move.
 - A term is on trial if its value differs from the loaded one, however it's written, so `500.0` ends a trial of a loaded `500`.
-- `w` and `u` are in the key hints only when they'd do something. Neither works while a picker is open.
+- A policy's coverages are named as they're tried: the loaded ones that it has, in the loaded order, and then the gained ones, in the order gained.
+- The two warnings, and the coverages that the filter offers, go by the files alone. Which policies pass the filter goes by the tried coverages.
+- If `t` or `u` takes an open policy off the list, its screen stays, and names the ticked coverages that it lacks. It has no chart and no `w` until it's listed again, and Escape goes to the top of the ranking.
+- If `u` leaves the screen of what it takes to win without its policy or without a rival, that screen closes as it does on Escape.
+- `t`, `w` and `u` are in the key hints only when they'd do something. None works while a picker is open.
 - Names of columns, coverages, years, policies and insurers match whatever their case, the spaces around them, the kind or number of spaces between their words, and any invisible characters. One insurer can't have two policies of the same name.
 - A comma or a line break inside one of a policy's coverages is a mistake, since it may have been meant as two.
 - A claim's coverage that no loaded policy has counts as uncovered, and is named at the top of the screen in case it's misspelled.
