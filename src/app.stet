@@ -27,9 +27,9 @@ pub type Picker = year(Size) | coverage(Size)
 pub type App {
   // The state is copied for each key, so anything large is frozen.
   pub readonly loaded: Frozen<Catalog>,
-  // Its catalog has any terms that are being tried. Every cost and rank comes from here.
+  // Its catalog has any tried terms and coverages. Every cost and rank comes from here.
   pub readonly listing: Frozen<Listing>,
-  // The positions of the policies that have such terms.
+  // The positions of the policies that have any of those.
   pub readonly on_trial: List<Size> = [],
   // These depend on the files alone, so they're found just once.
   pub readonly unneeded_coverages: Frozen<List<Text>>,
@@ -158,6 +158,16 @@ pub fn App.try_value(edit self, value: Value) {
     and @listing.year_index == old @listing.year_index
 
   changed = trial.with_value(@listing.catalog, @listing.rows[@selected].policy, value)
+  @relist(Listing.new(Frozen.of(changed), @listing.required, @listing.year_index))
+}
+
+// The selected policy gains the selected claim's coverage, or loses it, on top of any other trials.
+pub fn App.switch_coverage(edit self) {
+  require @selected < @listing.rows.size, @selected_claim < @listing.year().claims.size
+
+  tried = @listing.rows[@selected].policy
+  coverage = @listing.year().claims[@selected_claim].coverage
+  changed = trial.with_switch(@listing.catalog, tried, coverage, @loaded.policies[tried].covers)
   @relist(Listing.new(Frozen.of(changed), @listing.required, @listing.year_index))
 }
 

@@ -7,7 +7,7 @@ import ./term { Term }
 
 pub data Year { name: Text, claims: List<Claim> = [] }
 
-// `coverages` has each one that some policy covers, in the order that they first appear.
+// `coverages` has each one that some policy was loaded with, in the order that they first appear.
 pub data Catalog { policies: List<Policy>, coverages: List<Text>, years: List<Year> }
   where policies.size > 0 and years.size > 0
 

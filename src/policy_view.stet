@@ -39,7 +39,12 @@ pub fn show(edit state: App) {
     }),
   )
 
-  if state.can_chart() and ui.is_pressed(:enter, help: "vary this claim") { state.open_chart() }
+  if state.can_chart() and ui.is_pressed(:enter, help: "vary") { state.open_chart() }
+  if listed.year().claims.get(state.selected_claim) is some(loss) {
+    help = if offer.covers.has(loss.coverage) { "drop cover" } else { "add cover" }
+    if ui.is_pressed(:char('t'), help: help) { state.switch_coverage() }
+  }
+
   if state.has_rival() and ui.is_pressed(:char('w'), help: "to win") { state.open_terms() }
   if ui.is_pressed(:char('y'), help: "year") { state.picker = :year(listed.year_index) }
   if ui.is_pressed(:escape, help: "back") { state.screen = :ranking }
@@ -87,7 +92,7 @@ fn explain(listed: Listing, row: Size, room: Size, spare_rows: Int) {
   offer = listed.policy_at(row)
   terms = wording.terms(offer)
   if 1 + tui.wrap([tui.Run { text: terms }], room).size <= rows_for_terms {
-    ui.label("Covers {offer.covers.join(", ")}", style: wording.muted)
+    ui.label("Covers {wording.coverages(offer)}", style: wording.muted)
     ui.text(terms, style: wording.muted)
   }
 

@@ -35,7 +35,7 @@ pub fn show(edit state: App) {
     ui.with_size((room, _) => { state.selected = ranking_table(listed, state.selected, room) })
     offer = listed.policy_at(state.selected)
     ui.separator()
-    ui.label("{wording.full_name(offer)} covers {offer.covers.join(", ")}")
+    ui.label("{wording.full_name(offer)} covers {wording.coverages(offer)}")
     ui.text(wording.terms(offer), style: wording.muted)
   })
 

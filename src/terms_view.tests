@@ -1,36 +1,7 @@
 // The screen of what it takes to win, and trials, at 80 by 24.
 import ./catalog { Catalog }
+import ./driver { after, down, end, escape, home, up }
 import ./samples
-import ./view
-
-const up = "\x1b[A"
-const down = "\x1b[B"
-const home = "\x1b[H"
-const end = "\x1b[F"
-const escape = "\x1b"
-
-// `text` and `selection` are from the last frame, without its borders and padding.
-type Program { state: App, session: ui.Session, text: Text = "", selection: Text = "" }
-
-fn squeezed(text: Str) -> Text {
-  text.lines().map(line => line.replace("│", " ").words().list().join(" ")).join("\n")
-}
-
-fn Program.press(edit self, keys: Str) {
-  @session.send_keys(keys, uses_alt: false)
-  frame =
-    @session.render((edit provider) => with ui.View = edit provider { view.show(edit @state) })
-  (@text, @selection) = (squeezed(frame.text()), squeezed(ui.highlighted_text(frame)))
-}
-
-fn after(keys: Str, take source: Catalog = samples.pet_insurance()) -> Program {
-  var program = Program { state: App.new(source), session: ui.Session.new((80, 24)) }
-  program.press(keys)
-  program
-}
-
-// True if the screen has these whole lines.
-fn Program.shows(self, lines: Str) -> Bool { "\n{@text}\n".contains("\n{lines}\n") }
 
 test "a loser sees what to change, in whichever year is picked" {
   var program = after("{down}{down}w")
@@ -125,8 +96,6 @@ const essential_line = "Trying other terms for: Essential (Burrow)"
 
 // Essential is eighth, and its yearly deductible is the third row.
 const try_essential = "{down.repeat(7)}w{down}{down}\r100\r"
-
-fn Program.top(self) -> Str { @text.cut('\n').0 }
 
 test "the walk through two trials in README.md" {
   var program = after("{down.repeat(7)}w")

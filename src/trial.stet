@@ -1,4 +1,4 @@
-// Other terms, tried on a copy of the loaded policies.
+// Other terms and coverages, tried on a copy of the loaded policies.
 import ./catalog { Catalog }
 import ./policy { Policy }
 import ./term { Value }
@@ -22,6 +22,23 @@ pub fn with_value(source: Catalog, changed: Size, value: Value) -> Catalog {
   var policies = source.policies
   policies[changed] = value.applied_to(source.policies[changed])
   Catalog { ..source, policies }
+}
+
+// The policy at `changed` gains this coverage, or loses it if it has it. `loaded` is what it
+// covered in the file.
+pub fn with_switch(source: Catalog, changed: Size, coverage: Text, loaded: [Text]) -> Catalog {
+  require changed < source.policies.size
+
+  var policies = source.policies
+  policies[changed].covers = switched(source.policies[changed].covers, coverage, loaded)
+  Catalog { ..source, policies }
+}
+
+// The loaded coverages come first, in their order, and then the others in the order gained.
+fn switched(covers: [Text], coverage: Text, loaded: [Text]) -> List<Text> {
+  var held = covers.filter(name => name != coverage)
+  if not covers.has(coverage) { held.push(coverage) }
+  loaded.filter(name => held.has(name)) + held.filter(name => not loaded.has(name))
 }
 
 // Returns the positions of the policies that aren't as they were loaded, in the file's order.

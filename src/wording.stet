@@ -53,6 +53,10 @@ pub fn losses(year: Year) -> Text {
   "{year.claims.size.with_noun("claim", "claims")}, {cash(total)} in losses"
 }
 
+pub fn coverages(offer: Policy) -> Text {
+  if offer.covers.is_empty() { "nothing" } else { offer.covers.join(", ") }
+}
+
 pub fn terms(offer: Policy) -> Text {
   deductible = per_period(unless_zero(offer.claim_deductible), unless_zero(offer.yearly_deductible))
   limit = per_period(offer.claim_limit, offer.yearly_limit)
