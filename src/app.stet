@@ -6,8 +6,9 @@ import ./outlook { Outlook }
 import ./term { Term, Value }
 import ./trial
 
-// Every screen but the ranking is about the selected policy.
-pub type Screen = ranking | policy | chart(Chart) | terms(TermsScreen)
+// Every screen but the ranking is about the selected policy. `unlisted` is a policy's screen after
+// a trial has taken it out of the filter. It has no row then, so this holds its position.
+pub type Screen = ranking | policy | unlisted(Size) | chart(Chart) | terms(TermsScreen)
 
 // The screen of what it takes to win.
 pub data TermsScreen {
@@ -62,7 +63,12 @@ pub fn App.open_policy(edit self) {
   if not @listing.rows.is_empty() { @screen = :policy }
 }
 
-pub fn App.has_rival(self) -> Bool { @listing.rows.size >= 2 }
+// Returns a position in the list of all policies, or none on an empty ranking.
+pub fn App.selected_policy(self) -> Size? {
+  if @screen is :unlisted(at) { at } else { @listing.rows.get(@selected)?.policy }
+}
+
+pub fn App.has_rival(self) -> Bool { @listing.rows.size >= 2 and @screen is not :unlisted(_) }
 
 // True unless the screen of what it takes has figures for another listing or policy.
 spec fn App.is_outlook_fresh(self) -> Bool {
@@ -163,9 +169,9 @@ pub fn App.try_value(edit self, value: Value) {
 
 // The selected policy gains the selected claim's coverage, or loses it, on top of any other trials.
 pub fn App.switch_coverage(edit self) {
-  require @selected < @listing.rows.size, @selected_claim < @listing.year().claims.size
+  require @selected_claim < @listing.year().claims.size
 
-  tried = @listing.rows[@selected].policy
+  tried = @selected_policy() else panic("a policy is open")
   coverage = @listing.year().claims[@selected_claim].coverage
   changed = trial.with_switch(@listing.catalog, tried, coverage, @loaded.policies[tried].covers)
   @relist(Listing.new(Frozen.of(changed), @listing.required, @listing.year_index))
@@ -208,9 +214,17 @@ fn App.relist(edit self, take next: Listing) {
     @selected == 0
   }
 
-  followed = @listing.rows.get(@selected)?.policy
-  @selected = next.rows.find_where(row => some(row.policy) == followed) else 0
+  followed = @selected_policy()
+  found = next.rows.find_where(row => some(row.policy) == followed)
+  @selected = found else 0
   @on_trial = trial.changed_policies(@loaded.policies, next.catalog.policies)
   @listing = Frozen.of(next)
+
+  // A change of coverages can take a policy or its rivals out of the filter, or bring them back.
+  if @screen is :terms(_) and (found is none or not @has_rival()) { @close_terms() }
+  if @screen is :policy | :unlisted(_) and followed is some(at) {
+    @screen = if found is none { :unlisted(at) } else { :policy }
+  }
+
   if edit @screen is :terms(shown) { shown.outlook = Frozen.of(Outlook.new(@listing, @selected)) }
 }

@@ -26,14 +26,21 @@ table Column  | title: Str       | width: ui.Length | align: ui.Align {
 
 pub fn show(edit state: App) {
   listed = state.listing
-  offer = listed.policy_at(state.selected)
+  offer = listed.catalog.policies[state.selected_policy() else panic("a policy is open")]
+  rival = if state.has_rival() { listed.best_rival(state.selected) } else { none }
+  headline = if state.screen is :unlisted(_) {
+    why_unlisted(offer, listed.required)
+  } else {
+    verdict(listed, state.selected)
+  }
+
   ui.panel(
     wording.full_name(offer),
     height: :fill,
     padding: (1, 0),
     () => ui.with_size((room, rows) => {
-      ui.label(verdict(listed, state.selected), style: wording.strong)
-      explain(listed, state.selected, room, spare_rows: rows - 1 - rows_for_claims)
+      ui.label(headline, style: wording.strong)
+      explain(listed, offer, rival, room, spare_rows: rows - 1 - rows_for_claims)
       ui.separator()
       state.selected_claim = show_claims(offer, listed.year().claims, state.selected_claim, room)
     }),
@@ -56,6 +63,11 @@ fn verdict(listed: Listing, row: Size) -> Text {
   gap = listed.rows[row].total - listed.rows[rival].total
   name = wording.full_name(listed.policy_at(rival))
   "Rank {listed.rows[row].rank} of {listed.rows.size}: {wording.compared(gap)} {name}"
+}
+
+fn why_unlisted(offer: Policy, required: [Text]) -> Text {
+  lacking = required.filter(name => not offer.covers.has(name))
+  "Not ranked, since the filter needs {lacking.join(", ")}"
 }
 
 table Cause  | title: Str {
@@ -81,22 +93,21 @@ fn Cause.amount(self, cost: Breakdown) -> Money {
 // Shows the policy's terms and the causes of its cost, leaving out any cause that costs neither it
 // nor its best rival anything. If there are too few rows, the terms are dropped before the causes,
 // since the ranking shows them too.
-fn explain(listed: Listing, row: Size, room: Size, spare_rows: Int) {
-  var compared: List<Size> = [row]
-  if listed.best_rival(row) is some(rival) { compared.push(rival) }
-  costs = compared.map(at => listed.policy_at(at).breakdown(listed.year().claims))
+fn explain(listed: Listing, offer: Policy, rival: Size?, room: Size, spare_rows: Int) {
+  var compared: List<Policy> = [offer]
+  if rival is some(row) { compared.push(listed.policy_at(row)) }
+  costs = compared.map(shown => shown.breakdown(listed.year().claims))
   causes = Cause.all.filter(cause => cause is :total or costs.any(cost => cause.amount(cost) > 0))
   rows_for_terms = spare_rows - 1 - causes.size
   if rows_for_terms < 0 { return }
 
-  offer = listed.policy_at(row)
   terms = wording.terms(offer)
   if 1 + tui.wrap([tui.Run { text: terms }], room).size <= rows_for_terms {
     ui.label("Covers {wording.coverages(offer)}", style: wording.muted)
     ui.text(terms, style: wording.muted)
   }
 
-  causes_table(causes, compared.map(at => listed.policy_at(at).name), costs, room)
+  causes_table(causes, compared.map(shown => shown.name), costs, room)
 }
 
 fn causes_table(causes: [Cause], names: [Text], costs: [Breakdown], room: Size) {

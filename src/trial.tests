@@ -113,3 +113,65 @@ test "the selected claim stays in view when a trial leaves fewer rows for a long
   program.press("t")
   expect program.selection.starts_with("Last dental 9.00 0.00 9.00")
 }
+
+// Everyday, Complete and Premier have it, and Checkup needs it.
+const must_cover_wellness = "f{end} \r"
+
+test "a policy that loses a ticked coverage stays open, with no rank, until it has it again" {
+  open_complete = "{must_cover_wellness}{down}\r"
+  var program = after("{open_complete}t")
+  expect program.top() == "Trying other terms for: Complete (Burrow)"
+  expect program.shows("Must cover: wellness") and program.shows("Yearly cost 1,014.58")
+  expect program.shows("""
+    Not ranked, since the filter needs wellness
+    Covers accident, illness, dental
+    """)
+  expect program.selection == "Checkup wellness 140.00 0.00 140.00"
+  expect program.shows("t add cover y year escape back u undo trials q quit")
+  expect after("{open_complete}t{each("w", "\r", "y{end}\ry{home}\r")}").text == program.text
+
+  program.press(each("t", "u"))
+  expect program.text == after(open_complete).text
+}
+
+test "the filter goes by the tried coverages" {
+  lost = after("{must_cover_wellness}{down}\rt{escape}")
+  expect lost.text.contains("2 of 9 policies") and lost.selection.starts_with("1 Everyday")
+
+  gained = after("{down}\rt{escape}{must_cover_wellness}")
+  expect gained.text.contains("4 of 9 policies") and gained.selection.starts_with("2 Accident Only")
+}
+
+test "u never swaps the open policy for another, if it was listed by a trial" {
+  listed = "{down}\rt{escape}{must_cover_wellness}"
+  program = after("{listed}\r{each("", "w")}u")
+  expect program.shows("Not ranked, since the filter needs wellness\nCovers accident")
+  expect program.text.contains("Accident Only (Burrow)") and program.shows("Yearly cost 831.75")
+  expect not program.is_trying()
+
+  expect after("{listed}{each("", "w")}u").text == after(must_cover_wellness).text
+}
+
+fn fire_or_flood() -> Catalog {
+  Catalog.read(
+    "{samples.policies_csv.lines()[0]}\nA,,1,fire,,,,,\nB,,2,flood,,,,,",
+    "{samples.claims_csv.lines()[0]}\nY,,fire,5",
+  )
+}
+
+test "what it takes to win closes if u takes away the last rival" {
+  from = each("", "\r")
+  var program = after("{down}\rt{escape}f \r{home}{from}w", fire_or_flood())
+  expect program.text.contains("What it takes for A to win")
+  program.press("u")
+  expect program.text == after("f \r{from}", fire_or_flood()).text
+}
+
+test "the only listed policy can lose the ticked coverage, which can then be unticked" {
+  var program = after("f \r\rt", fire_or_flood())
+  expect program.shows("Not ranked, since the filter needs fire\nCovers nothing")
+  program.press(escape)
+  expect program.text.contains("0 of 2 policies") and not program.text.contains("No loaded policy")
+  program.press("f \r")
+  expect program.selection == "1 A 1.00 5.00 6.00 cheapest"
+}

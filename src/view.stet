@@ -14,7 +14,7 @@ pub fn show(edit state: App) {
   heading(state.listing)
   match state.screen {
     :ranking => ranking_view.show(edit state)
-    :policy => policy_view.show(edit state)
+    :policy | :unlisted(_) => policy_view.show(edit state)
     :chart(_) => chart_view.show(edit state)
     :terms(_) => terms_view.show(edit state)
   }
