@@ -33,6 +33,23 @@ pub fn Plan.with_term(self, row: Int, value: Int?) -> Plan {
   }
 }
 
+// Gains or loses a peril. One that it was loaded with goes back to its place.
+pub fn Plan.switch(edit self, peril: Peril, loaded: Plan) {
+  match (@covers.find(peril), loaded.covers.find(peril)) {
+    (some(at), _) => @covers.remove(at)
+    (none, some(at)) => @covers.insert(loaded.covers[..at].count(p => @covers.has(p)), peril)
+    (none, none) => @covers.push(peril)
+  }
+}
+
+pub fn Plan.differs_from(self, other: Plan) -> Bool {
+  @terms() != other.terms() or Peril.all.any(peril => @covers.has(peril) != other.covers.has(peril))
+}
+
+pub fn Plan.covers_text(self) -> Text {
+  if @covers == [] { "nothing" } else { @covers.map(peril => peril.name).join(", ") }
+}
+
 pub data Loss { peril: Peril, cents: Int }
 
 // The totals of all the losses so far. One loss's part is the difference that it makes to them.

@@ -44,24 +44,37 @@ fn Screen.expect_lines(self, lines: [Text]) {
 
 // The files, and what the user has chosen so far.
 data Visit {
-  // With any terms that are being tried.
+  // With any terms and coverages that are being tried.
   plans: List<Plan>,
-  // The plans as they were loaded, once a value has been tried.
+  // The plans as they were loaded, once anything has been tried.
   loaded: List<Plan>? = none,
   years: List<List<Loss>>,
   year: Int = 0,
   ticked: List<Peril> = [],
   row: Int = 0,
+  // The name of the open plan, while it lacks a ticked peril.
+  unlisted: Text? = none,
   loss: Int = 0,
   has_trials: Bool = false,
+  has_switches: Bool = false,
 }
 
 fn Visit.losses(self) -> [Loss] { @years[@year] }
 
 fn Visit.listed(self) -> List<Plan> { model.ranked(@plans, @ticked, @losses()) }
 
+fn Visit.in_file(self) -> List<Plan> { @loaded else @plans }
+
+// The position among all plans of the one that's open.
+fn Visit.open_at(self) -> Int {
+  name = @unlisted else @listed()[@row].name
+  @plans.find_where(plan => plan.name == name) else panic("it's one of them")
+}
+
+fn Visit.has_rival(self) -> Bool { @unlisted is none and @listed().size >= 2 }
+
 fn Visit.as_loaded(self, plan: Plan) -> Plan {
-  (@loaded else @plans).first_where(other => other.name == plan.name) else panic("it was loaded")
+  @in_file().first_where(other => other.name == plan.name) else panic("it was loaded")
 }
 
 fn rank_of(cost: Int, costs: [Int]) -> Int { 1 + costs.count(other => other < cost) }
@@ -95,7 +108,7 @@ fn Visit.check_heading(self, screen: Screen, unneeded: [Peril] = []) {
     },
   ]
 
-  tried = @plans.filter(plan => plan != @as_loaded(plan)).map(plan => plan.name)
+  tried = @plans.filter(plan => plan.differs_from(@as_loaded(plan))).map(plan => plan.name)
   if not tried.is_empty() {
     lines.insert(0, "Trying other terms for: {tried.join(", ")}")
   }
@@ -107,7 +120,7 @@ fn Visit.check_heading(self, screen: Screen, unneeded: [Peril] = []) {
   }
 
   perils = Set.of(@losses().map(loss => loss.peril)).keys()
-  unknown = perils.filter(peril => @plans.all(plan => not plan.covers.has(peril)))
+  unknown = perils.filter(peril => @in_file().all(plan => not plan.covers.has(peril)))
   if unknown.is_empty() {
     expect not screen.text.contains("No loaded policy")
   } else {
@@ -124,7 +137,7 @@ fn Visit.check_heading(self, screen: Screen, unneeded: [Peril] = []) {
 }
 
 fn Visit.check_ranking(self, screen: Screen) {
-  @check_heading(screen, model.unneeded(@plans, @years))
+  @check_heading(screen, model.unneeded(@in_file(), @years))
   listed = @listed()
   title = "{listed.size} of {@plans.size} policies"
   if listed.is_empty() {
@@ -147,6 +160,7 @@ fn Visit.check_ranking(self, screen: Screen) {
   headings: List<Text> = [title, "Rank Policy Insurer Premium On claims Yearly cost vs. best"]
   screen.expect_lines(headings + rows + [""])
   expect screen.selection == rows[@row]
+  screen.expect_lines(["{listed[@row].name} covers {listed[@row].covers_text()}"])
 }
 
 fn causes(plan: Plan, losses: [Loss]) -> List<(Text, Int)> {
@@ -165,14 +179,18 @@ fn Visit.check_policy(self, screen: Screen) {
   @check_heading(screen)
   listed = @listed()
   costs = listed.map(plan => plan.cost(@losses()))
-  var compared: List<Plan> = [listed[@row]]
+  opened = @plans[@open_at()]
+  var compared: List<Plan> = [opened]
   var verdict = "The only policy listed, so there's no rival to chart it against"
-  if listed.size > 1 {
+  if @unlisted is not none {
+    lacking = @ticked.filter(peril => not opened.covers.has(peril)).map(peril => peril.name)
+    verdict = "Not ranked, since the filter needs {lacking.join(", ")}"
+  } else if listed.size > 1 {
     compared.push(listed[rival_of(@row, costs)])
     verdict = "Rank {rank_of(costs[@row], costs)} of {listed.size}: {versus(listed, @row, costs)}"
   }
 
-  screen.expect_lines([listed[@row].name, verdict])
+  screen.expect_lines([opened.name, verdict, "Covers {opened.covers_text()}"])
 
   columns = compared.map(plan => causes(plan, @losses()))
   var lines: List<Text> = [compared.map(plan => plan.name).join(" ")]
@@ -187,7 +205,7 @@ fn Visit.check_policy(self, screen: Screen) {
   }
 
   screen.expect_lines(lines + [""])
-  @check_claims(listed[@row], screen)
+  @check_claims(opened, screen)
 }
 
 fn Visit.check_claims(self, plan: Plan, screen: Screen) {
@@ -404,7 +422,14 @@ fn move_in_list(edit rng: Rng, edit at: Int, count: Int) -> Text {
 
 fn Visit.follow(edit self, before: [Plan]) {
   name = before.get(@row)?.name
-  @row = @listed().find_where(plan => some(plan.name) == name) else 0
+  @row = @listed().find_where(plan => @unlisted is none and some(plan.name) == name) else 0
+}
+
+// The plan at this position stays open, whether or not it's listed.
+fn Visit.stay_on(edit self, at: Int) {
+  row = @listed().find(@plans[at])
+  @row = row else 0
+  @unlisted = if row is none { @plans[at].name } else { none }
 }
 
 fn Visit.pick_year(edit self, edit rng: Rng) -> Text {
@@ -416,7 +441,7 @@ fn Visit.pick_year(edit self, edit rng: Rng) -> Text {
 
 fn Visit.tick(edit self, edit rng: Rng) -> Text {
   before = @listed()
-  offered = Set.of(@plans.flat_map(plan => plan.covers)).keys()
+  offered = Set.of(@in_file().flat_map(plan => plan.covers)).keys()
   at = rng.below(offered.size)
   if @ticked.find(offered[at]) is some(found) {
     @ticked.remove(found)
@@ -463,7 +488,7 @@ fn Visit.jump(self, edit window: Window, by: Int) {
 // Tries a value that one of the plans was loaded with, which often makes a tie or ends a trial.
 fn Visit.try_term(edit self, edit rng: Rng, row: Int) -> Text {
   before = @listed()
-  loaded = copy (@loaded else @plans)
+  loaded = @in_file()
   value = pick(edit rng, loaded).terms()[row]
   at = @plans.find(before[@row]) else panic("it's one of them")
   @plans[at] = before[@row].with_term(row, value)
@@ -479,22 +504,42 @@ fn Visit.undo(edit self) -> Text {
   "u"
 }
 
-// The trials that this leaves are checked on the other screens too.
-fn browse_terms(edit rng: Rng, edit visit: Visit, edit program: Program) {
+fn Visit.undo_while_open(edit self) -> Text {
+  at = @open_at()
+  keys = @undo()
+  @stay_on(at)
+  keys
+}
+
+fn Visit.switch_peril(edit self) -> Text {
+  at = @open_at()
+  @loaded = @in_file()
+  (peril, was) = (@losses()[@loss].peril, @as_loaded(@plans[at]))
+  @plans[at].switch(peril, was)
+  @stay_on(at)
+  "t"
+}
+
+// Returns the screen that it goes back to. The trials that it leaves are checked on the others too.
+fn browse_terms(edit rng: Rng, edit visit: Visit, edit program: Program) -> Screen {
   var selected = 0
   visit.check_terms(selected, program.press("w"))
   for _ in 0..5 {
     keys = match rng.below(8) {
       0 => visit.pick_year(edit rng)
-      1 => visit.undo()
+      1 => visit.undo_while_open()
       else => {
         selected = rng.below(6)
         "{home}{down.repeat(selected)}{visit.try_term(edit rng, selected)}"
       }
     }
 
-    visit.check_terms(selected, program.press(keys))
+    screen = program.press(keys)
+    if not visit.has_rival() { return screen }
+    visit.check_terms(selected, screen)
   }
+
+  program.press(escape)
 }
 
 fn browse_ranking(edit rng: Rng, edit visit: Visit, edit program: Program) {
@@ -514,14 +559,16 @@ fn browse_ranking(edit rng: Rng, edit visit: Visit, edit program: Program) {
   }
 
   if visit.has_trials and visit.listed().size >= 2 and rng.below(2) == 0 {
-    browse_terms(edit rng, edit visit, edit program)
-    visit.check_ranking(program.press(escape))
+    screen = browse_terms(edit rng, edit visit, edit program)
+    visit.unlisted = none
+    visit.check_ranking(screen)
   }
 
   if visit.listed().is_empty() { return visit.check_ranking(program.press("\r")) }
 
   visit.check_policy(program.press("\r"))
   browse_policy(edit rng, edit visit, edit program)
+  visit.unlisted = none
   visit.check_ranking(program.press(escape))
 }
 
@@ -535,12 +582,14 @@ fn browse_policy(edit rng: Rng, edit visit: Visit, edit program: Program) {
     visit.check_policy(program.press(keys))
   }
 
-  if visit.has_trials and visit.listed().size >= 2 and rng.below(4) == 0 {
-    browse_terms(edit rng, edit visit, edit program)
-    visit.check_policy(program.press(escape))
+  if visit.has_switches { browse_switches(edit rng, edit visit, edit program) }
+
+  if visit.has_trials and visit.has_rival() and rng.below(4) == 0 {
+    screen = browse_terms(edit rng, edit visit, edit program)
+    visit.check_policy(screen)
   }
 
-  if visit.listed().size < 2 or visit.losses().is_empty() {
+  if not visit.has_rival() or visit.losses().is_empty() {
     return visit.check_policy(program.press("\r"))
   }
 
@@ -554,13 +603,26 @@ fn browse_policy(edit rng: Rng, edit visit: Visit, edit program: Program) {
   visit.check_policy(program.press(escape))
 }
 
+fn browse_switches(edit rng: Rng, edit visit: Visit, edit program: Program) {
+  for _ in 0..6 {
+    keys = match rng.below(12) {
+      0 => visit.pick_year(edit rng)
+      1 => visit.undo_while_open()
+      2..=5 => move_in_list(edit rng, edit visit.loss, visit.losses().size)
+      else => if visit.losses().is_empty() { "t" } else { visit.switch_peril() }
+    }
+
+    visit.check_policy(program.press(keys))
+  }
+}
+
 fn Visit.start(self) -> Program {
   source = Catalog.read(model.policies_csv(@plans), model.claims_csv(@years))
   Program { state: App.new(source), session: ui.Session.new((140, 32)) }
 }
 
-fn browse(seed: u64, has_trials: Bool = false) {
-  var rng = random.new(seed), visit = Visit { ..random_visit(edit rng), has_trials }
+fn browse(seed: u64, has_trials: Bool = false, has_switches: Bool = false) {
+  var rng = random.new(seed), visit = Visit { ..random_visit(edit rng), has_trials, has_switches }
   var program = visit.start()
   visit.check_ranking(program.press(""))
   for _ in 0..3 { browse_ranking(edit rng, edit visit, edit program) }
@@ -574,6 +636,11 @@ test "every screen agrees with the model" (seed: u64) {
 test "every screen agrees with the model while other terms are tried" (seed: u64) {
   set_time_limit(120s)
   browse(seed, has_trials: true)
+}
+
+test "every screen agrees with the model while coverages are switched too" (seed: u64) {
+  set_time_limit(120s)
+  browse(seed, has_trials: true, has_switches: true)
 }
 
 // The visits above seldom leave two coverages unneeded, so they say little about the order.

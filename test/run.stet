@@ -68,4 +68,5 @@ fn main() {
 
   write_files("theft;fire", "fire", 50, year_count: 20)
   visit([("w", "at most 1.99"), ("\r2001\r", "+1,999.00")])
+  visit([("\rt", "Rank 2000 of 2000: 4,049.00 more than Plan 2"), ("t", "Rank 1 of 2000")])
 }
