@@ -47,6 +47,13 @@ pub type App {
     @on_trial.has(at)
       == (at < @loaded.policies.size and @listing.catalog.policies[at] != @loaded.policies[at])
   }
+  claim trial.is_none_reordered(@listing.catalog.policies, @loaded.policies)
+  // A policy isn't on trial for having lost a coverage and gained it again.
+  claim every at, offer in @listing.catalog.policies {
+    @on_trial.has(at)
+      != (trial.has_same_terms(offer, @loaded.policies[at])
+        and trial.is_same_set(offer.covers, @loaded.policies[at].covers))
+  }
   claim every i in 1..@on_trial.size { @on_trial[i - 1] < @on_trial[i] }
   // A tried term can't pass for a real one.
   claim @on_trial.is_empty() == (@listing.catalog == @loaded)
@@ -106,10 +113,14 @@ pub fn App.open_chart(edit self) {
 
   // No chart is withheld when there's a claim and a rival, whatever `can_chart` says.
   claim if @selected_claim < @listing.year().claims.size
+      and old @screen is not :unlisted(_)
       and @selected < @listing.rows.size
       and @listing.best_rival(@selected) is not none {
     @charts_selection()
   }
+
+  // The selected row is another policy's then.
+  claim if old @screen is :unlisted(_) { @screen == old @screen }
 
   if @can_chart() {
     @screen = :chart(Chart.new(@listing, @selected, @selected_claim))
@@ -167,9 +178,28 @@ pub fn App.try_value(edit self, value: Value) {
   @relist(Listing.new(Frozen.of(changed), @listing.required, @listing.year_index))
 }
 
+// True if a policy's screen that was open still shows that policy, as unlisted only if it is.
+spec fn App.keeps_policy_open(self, was: App) -> Bool {
+  if was.screen is :policy | :unlisted(_) and was.selected_policy() is some(at) {
+    @selected_policy() == at
+      and @screen
+        == if @listing.rows.any(row => row.policy == at) { :policy } else { :unlisted(at) }
+  } else {
+    true
+  }
+}
+
 // The selected policy gains the selected claim's coverage, or loses it, on top of any other trials.
 pub fn App.switch_coverage(edit self) {
   require @selected_claim < @listing.year().claims.size
+
+  spec needed = old @listing.year().claims[@selected_claim].coverage
+  claim (old self).selected_policy() is some(at)
+    and trial.is_switched(@listing.catalog, old @listing.catalog, at, needed)
+  claim @loaded == old @loaded and @unneeded_coverages == old @unneeded_coverages
+  claim @listing.required == old @listing.required
+    and @listing.year_index == old @listing.year_index
+  claim @keeps_policy_open(old self) and @selected_claim == old @selected_claim
 
   tried = @selected_policy() else panic("a policy is open")
   coverage = @listing.year().claims[@selected_claim].coverage
@@ -181,6 +211,7 @@ pub fn App.end_trials(edit self) {
   claim @listing.catalog == old @loaded and @on_trial.is_empty() and @is_outlook_fresh()
   claim @listing.required == old @listing.required
     and @listing.year_index == old @listing.year_index
+  claim @keeps_policy_open(old self)
 
   @relist(Listing.new(@loaded, @listing.required, @listing.year_index))
 }
@@ -203,15 +234,16 @@ pub fn App.submit_field(edit self) {
 // The selection stays on its policy wherever that moves, or goes to the top if it's filtered out.
 fn App.relist(edit self, take next: Listing) {
   proved require next.catalog.years == @loaded.years and next.catalog.coverages == @loaded.coverages
-  proved require next.catalog.policies.size == @loaded.policies.size
+  proved require trial.is_none_reordered(next.catalog.policies, @loaded.policies)
 
   claim @listing.value == old next
   claim @loaded == old @loaded and @is_outlook_fresh()
-  claim if old @listing.rows.get(@selected) is some(was)
-      and @listing.rows.any(row => row.policy == was.policy) {
-    @listing.rows[@selected].policy == was.policy
+  claim @keeps_policy_open(old self)
+  claim if (old self).selected_policy() is some(at) and @listing.rows.any(row => row.policy == at) {
+    @listing.rows[@selected].policy == at
+      and (@screen is :terms(_)) == (old @screen is :terms(_) and @listing.rows.size >= 2)
   } else {
-    @selected == 0
+    @selected == 0 and @screen is not :terms(_)
   }
 
   followed = @selected_policy()
