@@ -166,9 +166,9 @@ pub spec fn is_limit_as_high(limit: Amount?, other: Amount?) -> Bool {
   if limit is some(amount) { other is some(lower) and lower <= amount } else { true }
 }
 
-// True if the two cover the same, and each of this one's terms is at least as generous.
+// True if this one covers all that the other does, and each of its terms is at least as generous.
 pub spec fn Policy.is_as_generous(self, other: Policy) -> Bool {
-  @covers == other.covers
+  other.covers.all(name => @covers.has(name))
     and @premium <= other.premium
     and @claim_deductible <= other.claim_deductible
     and @yearly_deductible <= other.yearly_deductible
@@ -215,7 +215,7 @@ proof fn stays_ahead(
   if count > 0 {
     last = count - 1
     stays_ahead(better, worse, claims, ours, theirs, last)
-    if better.covers.has(claims[last].coverage) {
+    if worse.covers.has(claims[last].coverage) {
       rounding_keeps_order(
         claims[last].amount.units - ours[last].deductible().units,
         better.customer_percent.units,
