@@ -32,3 +32,26 @@ These are as specified or documented, but could mislead a user.
 7. **A chart can take just over the second that was asked for.** With 2,000 policies of 100 coverages each and 50 claims, it took 1.1 to 1.2 seconds.
 
 The two open questions in NOTES.md behave as described there, and neither gave a wrong figure.
+
+## 2027-01-08, a second review, at 5dc0b32
+I looked where the review above didn't, and found no new bug. The code hasn't changed since, so its two bugs are still open.
+
+### Tried
+All of it ran the built program in a terminal.
+- The drawing of 600 charts from 40 random markets, 80 to 200 columns wide, after zooming, moving past an edge and `c`. Each bar's height, the ties, the cursor and both axes matched a separate model.
+- 360 moves among 300 policies, by the paging keys, the wheel, drags on the scroll bar, years, filters and trials. The highlighted row was always in view, and was the policy described below it.
+- 150 sessions of 400 random keys, mouse events and resizes, with long, wide and right-to-left names, and amounts from 0 to a trillion. None crashed or hung.
+- Editing keys and long pastes in the field. Ctrl-Z and `fg` kept what was typed, and SIGTERM, SIGHUP and SIGINT put the terminal back.
+- Files reached by a link or by `<(…)`, or replaced while in use. Amounts of 40 digits, escape codes in a refused cell, line numbers after a cell of several lines, and names that differ by a composed accent, ß or a final sigma.
+- With 2,000 policies of 100 coverages, a zoom over 50 claims took 0.6 seconds, and `w` over 1,000 years of 5 claims took 1.2.
+
+### For the owner to decide
+Each could be meant, but could mislead a user. The first two change ranks with no warning.
+1. **A slip in a year's name moves its claim to a new year.** Spell Cut paw's year `Typcal year`. Typical year has 3 claims, and Safety Net goes from ninth to fourth. The extra year shows only after `y` or `w`. The same happens with `Puppy's year` and `Puppy’s year`, and with the Turkish `Tipik yıl` and `TİPİK YIL`, though NOTES.md says that case doesn't matter. Should the ranking say how many years were loaded?
+2. **Two ditto marks typed into the file swallow a row.** Add a `notes` column to sample/policies.csv, with a bare `"` for Safety Net and for Everyday. CSV reads that as one cell of two lines, so Everyday, the winner, is gone, and Accident Only is first of "8 of 8 policies". As the descriptions of Ear infection and Cut paw, they drop the claim of 185.50. Should a cell that holds a whole row be refused?
+3. **A chart can show only wins for a policy that loses in the sample.** Half has a premium of 100 and a share of 50%, and Capped has 301 and a limit of 404 a claim. With one covered claim of 404, Half is second. Its chart says "Wins at 51 of these 51 sizes", and names it the cheapest from 0.00 to 1,000.00. A win or a tie that the steps miss is pointed out. Should a loss be too?
+4. **A comma in a claim's coverage is accepted, and the warning then reads as false.** Give Cut paw the coverage `"accident, illness"`. It's taken as one name, so no policy pays, and the top says "No loaded policy covers: accident, illness", though eight have both. A semicolon there is refused, as is a comma in `covers`.
+5. **Losses that are meant to be uncovered can hide a misspelling.** Add claims to Typical year for `boarding`, `third-party liability`, `holiday cancellation` and then `ilness`. At 80 columns the warning ends in "holiday cancellation…".
+6. **The year's picker cuts names however wide the terminal is.** `Senior large-breed dog with chronic illness - mild` and `… - severe`, each with a claim of 1,500, both read "Senior large-breed dog wi…" at 160 columns.
+7. **A file can't be piped in, and the message doesn't say why.** `cat sample/policies.csv | tmp/main /dev/stdin sample/claims.csv` gives "can't use the terminal: the path or the operation is invalid", and exit code 1.
+8. **A very short terminal hides the field.** At 12 rows the reason for refusing a value isn't shown, and at 10 the field isn't either.
