@@ -1,8 +1,7 @@
 # Notes
 
 ## Open questions about the spec
-- What should `t` do when it takes away a coverage that the filter needs? The screen is to stay on the policy, but rule 5 takes it off the list. For now it does both: the filter is kept, and the policy stays open with its costs, but has no rank or rival.
-- May `t` take away a policy's last coverage, which a file can't do? For now it may. The policy then covers "nothing", and is priced as one whose coverages no claim needs.
+None.
 
 ## Rules that must always hold
 1. What the customer pays and what the insurer pays add up to each claim, to the cent, and neither is negative.
@@ -47,6 +46,7 @@
 - While a field is open, `u` and `y` are typed into it too, and the selection can't move.
 - A term is on trial if its value differs from the loaded one, however it's written, so `500.0` ends a trial of a loaded `500`.
 - A policy's coverages are named as they're tried: the loaded ones that it has, in the loaded order, and then the gained ones, in the order gained.
+- `t` may take away a policy's last coverage, which a file can't do. The policy then covers "nothing", and is priced as one whose coverages no claim needs.
 - The two warnings, and the coverages that the filter offers, go by the files alone. Which policies pass the filter goes by the tried coverages.
 - If `t` or `u` takes an open policy off the list, its screen stays, and names the ticked coverages that it lacks. It has no chart and no `w` until it's listed again, and Escape goes to the top of the ranking.
 - If `u` leaves the screen of what it takes to win without its policy or without a rival, that screen closes as it does on Escape.
