@@ -96,3 +96,38 @@ test "a missing file is named" {
   Env.arguments = ["policies.csv", "gone.csv"]
   expect main() == 1 and Log.lines == ["policy-wins: gone.csv: no such file or folder"]
 }
+
+// Runs the program with one of the sample's files replaced, and expects it to refuse that.
+fn expect_refusal(name: Str, file: Str, mistake: Str) {
+  run_as_written()
+  Fs.files[name] = copy file.bytes
+  Stdin.after(1s, "q")  // This ends the test if the file loads.
+  expect main() == 1 and Log.lines == ["policy-wins: {name}, {mistake}"]
+}
+
+const runs_on = "this row runs on into another, so check its quotation marks"
+
+test "ditto marks for the insurer don't swallow a policy" {
+  file = samples.policies_csv
+    .replace("Essential,Burrow", `Essential,"`)
+    .replace("Complete,Burrow", `Complete,"`)
+  expect_refusal("policies.csv", file, "line 3: {runs_on}")
+}
+
+test "ditto marks in an ignored column don't swallow a policy" {
+  lines = samples.policies_csv.lines().map(line => match line.cut(',').0 {
+    "policy" => "{line},notes"
+    "Safety Net" | "Everyday" => "{line},\""
+    else => "{line},"
+  })
+
+  expect_refusal("policies.csv", lines.join("\n"), "line 7: {runs_on}")
+}
+
+test "ditto marks for the description or the year don't swallow a claim" {
+  (first, second) = each((`Typical year,"`, `Typical year,"`), (`",Ear infection`, `",Cut paw`))
+  file = samples.claims_csv
+    .replace("Typical year,Ear infection", first)
+    .replace("Typical year,Cut paw", second)
+  expect_refusal("claims.csv", file, "line 3: {runs_on}")
+}

@@ -478,3 +478,10 @@ test "any keys and clicks work on a screen of any size" (choices: List<u8>, colu
     }
   }
 }
+
+test "a cell of two lines loads, if one of them has too few commas to be a row" {
+  claims = samples.claims_csv.replace("Checkup", "\"Exam, shots, tags,\nand nails\"")
+  screen = screen_of(Catalog.read(samples.policies_csv, claims), "")
+  expect screen.contains("Typical year: 4 claims")
+  expect screen.contains("1 Everyday Northpaw 420.00 211.15 631.15")
+}
