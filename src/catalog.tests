@@ -153,6 +153,18 @@ test "of two bad claims, the first is reported" {
   expect mistake_in(one_policy, "{one_claim}\n{first}\n{second}") == alone
 }
 
+test "a row that runs on is reported ahead of any mistake in its cells, and after an earlier one" {
+  first = each(`Y,",fire,1`, `",,fire,1`, `#,",fire,1`, `,",fire,1,`)
+  last = each(`Y,",fire,x`, `Y,,",1`, `Y,",fire,1,`, `Y,",#,1`, `Y,",5" fire,1`, `Y,"Shed",fire,1`)
+  expect mistake_in(one_policy, "{one_claim}\n{first}\n{last}")
+    == "claims 3: this row runs on into another, so check its quotation marks"
+  expect mistake_in(one_policy, "{each(bad_claims)}\n{first}\n{last}").starts_with("claims 2: ")
+}
+
+test "a quotation mark that's never closed is reported as that" {
+  expect mistake_in(one_policy, "Y,\",fire,1\n{one_claim}") == "claims 2: a quote isn't closed"
+}
+
 test "a number that can't be read never passes for a blank, in any column" {
   cell = each("none", "-", "-1", "1.500", "1 000", `"1,5"`, "1e3", "١٢", "1000000000000.01")
   at = each(2, 4, 5, 6, 7, 8)

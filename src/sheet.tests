@@ -139,3 +139,43 @@ test "every short cell is read as the number that it spells, or else refused" {
     }
   }
 }
+
+// What may stand for a cell that was typed by hand.
+table Typed | text: Str {
+  word      | "a"
+  ditto     | "\""
+  opened    | "\"a"
+  closed    | "a\""
+  quoted    | "\"a\""
+}
+
+test "no one-line row is ever lost in another, wherever quotation marks are typed" (
+  marks: [(u8, u8, Typed); 2],
+  ends_in_cr_lf: Bool,
+) {
+  // The headings can run on too.
+  var lines = List.filled_by(4, at => ["notes", if at == 0 { "name" } else { "a" }, "more"])
+  for (line, column, typed) in marks { lines[line % 4][2 * (column % 2)] = typed.text }
+  file = lines.map(cells => cells.join(",")).join(if ends_in_cr_lf { "\r\n" } else { "\n" })
+
+  if mistake_in(file) is none {
+    expect rows(file, ["name"]).map(row => row.line) == [2, 3, 4]
+  }
+}
+
+const run_on_message = "this row runs on into another, so check its quotation marks"
+
+test "a row of several lines is refused exactly when its first and last each have a row's commas" {
+  (first, last) = (each(0..4), each(0..4))
+  between = each("\n", "\r\n", "\n\n", "\n,,,\n")
+  at = each(0..3)
+  var cells: List<Text> = ["a", "b", "c"]
+  cells[at] = "\"x{",".repeat(first)}{between}{",".repeat(last)}y\""
+  file = "name,notes,more\n\"1\n2\",b,c\n\n{cells.join(",")}\nz,,"
+
+  if at + first >= 2 and last + (2 - at) >= 2 {
+    expect mistake_in(file) == Mistake { line: 5, message: run_on_message }
+  } else {
+    expect rows(file, ["name"]).size == 3
+  }
+}
