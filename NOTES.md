@@ -19,6 +19,7 @@ None.
 13. With no trial, and after `u`, every cost, rank and win is as loaded.
 14. `t` changes one coverage of one policy, and no other term, policy or claim.
 15. The line at the top names a policy exactly when one of its terms, or its set of coverages, differs from what was loaded.
+16. Two one-line rows of a file never load as one.
 
 ## Other rules
 - The deductible comes off first, the rest is shared, and a payout limit then caps what the insurer pays.
@@ -58,4 +59,5 @@ None.
 - A `customer_percent` above 0 and below 1 is a mistake unless it ends in a % sign. The message quotes it and asks for the sign, even if it has another fault, as `0.125` and `.2` do.
 - An amount has at most two decimals, so `1.500` is refused and not guessed at. No amount, and no year's losses together, may pass 1,000,000,000,000, which keeps the arithmetic exact in 64 bits.
 - The first mistake in a file stops the program with exit code 1, as does a file with no policies or no years.
+- The headings can run on into a row too. A row that runs on is reported ahead of a wrong count of cells, and of a bad byte in it. If a misplaced quotation mark stops a row from being read, that line counts as its last. One that's never closed is reported as just that.
 - A byte that isn't UTF-8 is a mistake on its line, and its encoding isn't guessed at. That holds even in a column that's otherwise ignored.

@@ -161,6 +161,11 @@ test "a row that runs on is reported ahead of any mistake in its cells, and afte
   expect mistake_in(one_policy, "{each(bad_claims)}\n{first}\n{last}").starts_with("claims 2: ")
 }
 
+test "headings that run on over every row leave nothing to load" {
+  claims = "{claim_columns.join(",")},\"\n{one_claim},\n\",Shed,fire,50,"
+  expect Catalog.read(file_of(policy_columns, one_policy), claims) fails BadClaims { .. }
+}
+
 test "a quotation mark that's never closed is reported as that" {
   expect mistake_in(one_policy, "Y,\",fire,1\n{one_claim}") == "claims 2: a quote isn't closed"
 }

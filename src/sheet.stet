@@ -29,7 +29,9 @@ pub fn each_row(file: [u8], columns: [Str], handle: fn(Row) fails Mistake) {
       Mistake(found) => found
     }
 
-    fail if garbled is some(line) and line <= mistake.line { not_utf8(line) } else { mistake }
+    // A bad byte is the likely cause of any other mistake on its line, but not of a run-on row.
+    line = garbled else fail mistake
+    fail if line > mistake.line or mistake == runs_on(line) { mistake } else { not_utf8(line) }
   }
 
   if garbled is some(line) { fail not_utf8(line) }
@@ -44,12 +46,18 @@ fn not_utf8(line: Size) -> Mistake {
   Mistake { line, message: "this isn't UTF-8 text, so save the file as CSV in UTF-8" }
 }
 
+fn runs_on(line: Size) -> Mistake {
+  Mistake { line, message: "this row runs on into another, so check its quotation marks" }
+}
+
 fn read_rows(text: Str, columns: [Str], handle: fn(Row) fails Mistake) {
+  lines = text.lines()
   var reader = csv.reader(text, ',')
-  headings = if reader.next() { reader.row.map(name => name_key(name)) } else { List<Text>() }
+  has_headings = next_row(edit reader, lines, width: none)
+  headings = if has_headings { reader.row.map(name => name_key(name)) } else { List<Text>() }
   places = columns.map(column => find_column(headings, column, reader.line))
 
-  while reader.next() {
+  while next_row(edit reader, lines, width: headings.size) {
     if reader.row.size != headings.size {
       fail csv.ParseError { line: reader.line, kind: :wrong_cell_count }
     }
@@ -59,6 +67,34 @@ fn read_rows(text: Str, columns: [Str], handle: fn(Row) fails Mistake) {
 
     if cells.any((_, cell) => not cell.is_empty()) { handle(Row { line: reader.line, cells }) }
   }
+}
+
+// Returns false at the end of the file. `width` is the number of cells in a whole row, or none for
+// the headings, which decide it.
+fn next_row(edit reader: csv.Reader, lines: [Str], width: Size?) -> Bool {
+  has_row = reader.next() catch bad {
+    // Such a row ends where it can't be read any further.
+    if width is some(cells) and is_run_on(lines[reader.line - 1..bad.line], cells) {
+      fail runs_on(reader.line)
+    }
+
+    fail bad
+  }
+
+  if not has_row { return false }
+
+  last_line = reader.line + reader.row.sum(cell => cell.count("\n"))
+  if is_run_on(lines[reader.line - 1..last_line], width else reader.row.size) {
+    fail runs_on(reader.line)
+  }
+
+  true
+}
+
+// CSV takes all that's between two stray quotation marks for one cell, even if it spans two rows.
+fn is_run_on(row_lines: [Str], width: Size) -> Bool {
+  [first, .., last] = row_lines else return false
+  min(first.count(","), last.count(",")) >= width - 1
 }
 
 fn find_column(headings: [Text], column: Str, line: Size) -> Size {
