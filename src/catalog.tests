@@ -179,3 +179,9 @@ test "a number that can't be read never passes for a blank, in any column" {
     .starts_with("policies 4: {policy_columns[at]} is ")
   expect mistake_in(one_policy, "{one_claim}\n\nY,,fire,{cell}").starts_with("claims 4: amount is ")
 }
+
+test "a number with an invisible character in it is refused" {
+  cell = each("2500\u{200b}", "\u{200b}2500", "25\u{ad}00")
+  expect mistake_in("A,,1,fire,,,,{cell},", one_claim)
+    .starts_with("policies 2: claim_limit is \"{cell}\"")
+}

@@ -131,3 +131,18 @@ test "ditto marks for the description or the year don't swallow a claim" {
     .replace("Typical year,Cut paw", second)
   expect_refusal("claims.csv", file, "line 3: {runs_on}")
 }
+
+test "a needed cell that only looks filled is refused as blank" {
+  (was, now, mistake) = each(
+    ("Typical year,Cut paw", "\u{200b},Cut paw", "line 4: year is blank"),
+    ("Cut paw,accident", "Cut paw,\u{200b}", "line 4: coverage is blank"),
+    ("96,accident", "96,\u{200b}", "line 2: covers is blank"),
+    ("Accident Only", "\u{200b}", "line 2: policy is blank"),
+  )
+
+  if samples.claims_csv.contains(was) {
+    expect_refusal("claims.csv", samples.claims_csv.replace(was, now), mistake)
+  } else {
+    expect_refusal("policies.csv", samples.policies_csv.replace(was, now), mistake)
+  }
+}

@@ -480,8 +480,30 @@ test "any keys and clicks work on a screen of any size" (choices: List<u8>, colu
 }
 
 test "a cell of two lines loads, if one of them has too few commas to be a row" {
-  claims = samples.claims_csv.replace("Checkup", "\"Exam, shots, tags,\nand nails\"")
-  screen = screen_of(Catalog.read(samples.policies_csv, claims), "")
+  screen = screen_of(samples.edited("Checkup", "\"Exam, shots, tags,\nand nails\""), "")
   expect screen.contains("Typical year: 4 claims")
   expect screen.contains("1 Everyday Northpaw 420.00 211.15 631.15")
+}
+
+test "a cell or a coverage that only looks filled leaves the ranking as it was" {
+  (was, now) = each(
+    ("2500,", "2500,\u{200b}"),
+    ("96,accident", "96,accident;\u{200b}"),
+    ("Checkup", "\u{200b}"),
+    ("No claims,,,", "No claims,,,\n\u{200b},,,"),
+  )
+
+  source = samples.edited(was, now)
+  expect source.years.size == 4 and source.coverages.size == 4
+  expect screen_of(source, "") == screen_after("")
+  expect screen_of(source, "{down}w").contains("Yearly limit no limit")
+}
+
+test "a claim whose description only looks filled is listed by its coverage" {
+  expect screen_of(samples.edited("Checkup", "\u{200b}"), "\r")
+    .contains("\nwellness wellness 140.00")
+}
+
+test "a tried limit that only looks filled is no limit" {
+  expect screen_after("w{end}\r\u{200b}\r").contains("Yearly limit no limit (loaded 2,000.00)")
 }
