@@ -185,3 +185,64 @@ test "a number with an invisible character in it is refused" {
   expect mistake_in("A,,1,fire,,,,{cell},", one_claim)
     .starts_with("policies 2: claim_limit is \"{cell}\"")
 }
+
+// Every character that Unicode calls a space, or says is drawn as nothing.
+fn blank_chars() -> List<Char> {
+  var found = List<Char>()
+  for code in 0..0xf_0000 {
+    if Char.of(u32(code)) is some(char)
+        and (char.is_space() or unicode.is_default_ignorable(char)) {
+      found.push(char)
+    }
+  }
+
+  found
+}
+
+const blanks: List<Char> = blank_chars()
+
+// Most of those are reserved codes, so the early ones are chosen more often.
+fn blank_text(picks: [u16]) -> Text {
+  picks.map(pick => "{blanks[pick / 2 % if pick % 2 == 0 { 100 } else { blanks.size }]}").join("")
+}
+
+// What the files load as, or else their mistake.
+fn outcome(policies: Str, claims: Str) -> (Catalog?, Text) {
+  loaded: Catalog? = some(read_rows(policies, claims)) catch _ { none }
+  (loaded, mistake_in(policies, claims))
+}
+
+test "whatever looks blank is read just as if it were empty, wherever it is" (picks: [u16; 3]) {
+  blank = blank_text(picks[..1 + picks[0] % 3])
+  policy: List<Text> = ["B", "Acme", "1", "fire", "2", "3", "4", "5", "6"]
+  loss: List<Text> = ["Y", "Shed", "fire", "7"]
+
+  // Each ~ is to be blank.
+  policies = with_each_cell_marked(policy)
+    + ["B,,1,\"fire;~\",,,,,", "B,,1,\"~;fire;~;flood\",,,,,", "B,,1,\"~;~\",,,,,"]
+  claims = with_each_cell_marked(loss) + [`Y,"~","~","~"`]
+  for row in policies {
+    expect outcome(row.replace("~", blank), one_claim) == outcome(row.replace("~", ""), one_claim)
+  }
+
+  for row in claims {
+    expect outcome(one_policy, row.replace("~", blank)) == outcome(one_policy, row.replace("~", ""))
+  }
+
+  for term in Term.all {
+    expect (some(term.read_typed(blank)) catch _ { none })
+      == (some(term.read_typed("")) catch _ { none })
+  }
+}
+
+// Returns a row for each cell, with "~" in its place, and one with that in every cell.
+fn with_each_cell_marked(cells: [Text]) -> List<Text> {
+  var rows: List<Text> = [cells.map(_ => `"~"`).join(",")]
+  for at in 0..cells.size {
+    var marked = copy cells
+    marked[at] = `"~"`
+    rows.push(marked.join(","))
+  }
+
+  rows
+}

@@ -179,3 +179,9 @@ test "a row of several lines is refused exactly when its first and last each hav
     expect rows(file, ["name"]).size == 3
   }
 }
+
+test "a line that looks blank is skipped as an empty one is" {
+  blank = each("", " ", "\t\u{a0}", "\u{200b}", " \u{feff}\u{ad}")
+  found = rows("{blank}\nname,notes\n{blank}\r\na,b\n{blank}", ["name"])
+  expect found.map(row => (row.line, "{row.text("name")}")) == [(4, "a")]
+}
