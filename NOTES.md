@@ -20,6 +20,7 @@ None.
 14. `t` changes one coverage of one policy, and no other term, policy or claim.
 15. The line at the top names a policy exactly when one of its terms, or its set of coverages, differs from what was loaded.
 16. Two one-line rows of a file never load as one.
+17. What looks blank is read as blank.
 
 ## Other rules
 - The deductible comes off first, the rest is shared, and a payout limit then caps what the insurer pays.
@@ -53,6 +54,7 @@ None.
 - If `u` leaves the screen of what it takes to win without its policy or without a rival, that screen closes as it does on Escape.
 - `t`, `w` and `u` are in the key hints only when they'd do something. None works while a picker is open.
 - Names of columns, coverages, years, policies and insurers match whatever their case, the spaces around them, the kind or number of spaces between their words, and any invisible characters. One insurer can't have two policies of the same name.
+- The invisible characters are those that Unicode calls default-ignorable, such as U+200B. A whole line that has only those and spaces is skipped, as an empty one is.
 - A comma or a line break inside one of a policy's coverages is a mistake, since it may have been meant as two.
 - A claim's coverage that no loaded policy has counts as uncovered, and is named at the top of the screen in case it's misspelled.
 - There's no fixed list of coverages, and no guessing at spelling. The ranking screen, and no other, names the coverages that no sample claim needs, on a line of their own, whatever the year and the filter. Each is named once, as it's first spelled. Those that the fewest policies have come first, and equal counts go by first appearance in the file.

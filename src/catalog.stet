@@ -2,7 +2,7 @@
 import unicode
 import ./money { Money, max_amount }
 import ./policy { Claim, Policy }
-import ./sheet { Mistake, Row, name_key }
+import ./sheet { Mistake, Row, looks_blank, name_key }
 import ./term { Term }
 
 pub data Year { name: Text, claims: List<Claim> = [] }
@@ -100,6 +100,8 @@ fn is_line_break(char: Char) -> Bool { char is '\n'..='\r' | '\u{85}' | '\u{2028
 fn read_policy(row: Row, edit spellings: Spellings) -> Policy {
   var covers = List<Text>()
   for name in row.text("covers").split(';') {
+    if looks_blank(name) { continue }
+
     if name.has(',') {
       fail row.mistake("covers needs a semicolon between coverages, not a comma")
     }
@@ -108,7 +110,7 @@ fn read_policy(row: Row, edit spellings: Spellings) -> Policy {
       fail row.mistake("covers needs a semicolon between coverages, not a line break")
     }
 
-    if not unicode.trim(name).is_empty() { covers.push_unique(spellings.first(name)) }
+    covers.push_unique(spellings.first(name))
   }
 
   if covers.is_empty() { fail row.mistake("covers is blank") }

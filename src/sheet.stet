@@ -18,6 +18,15 @@ pub fn name_key(name: Str) -> Text {
   unicode.name_key(unicode.words(visible).join(" "))
 }
 
+// True if it has nothing but spaces and invisible characters.
+pub fn looks_blank(text: Str) -> Bool {
+  text.chars.all(char => char.is_space() or unicode.is_default_ignorable(char))
+}
+
+fn contents(cell: Str) -> Text {
+  if looks_blank(cell) { "" } else { "{unicode.trim(cell)}" }
+}
+
 // Passes on each row that isn't blank, and fails with the file's first mistake, whether that's
 // found here or by `handle`. Every one of `columns` has to be there, so that a misspelled heading
 // can't pass for "no limit". Other columns are ignored.
@@ -63,7 +72,7 @@ fn read_rows(text: Str, columns: [Str], handle: fn(Row) fails Mistake) {
     }
 
     var cells = Map<Text, Text>()
-    for at, column in columns { cells[column] = unicode.trim(reader.row[places[at]]) }
+    for at, column in columns { cells[column] = contents(reader.row[places[at]]) }
 
     if cells.any((_, cell) => not cell.is_empty()) { handle(Row { line: reader.line, cells }) }
   }
@@ -72,16 +81,21 @@ fn read_rows(text: Str, columns: [Str], handle: fn(Row) fails Mistake) {
 // Returns false at the end of the file. `width` is the number of cells in a whole row, or none for
 // the headings, which decide it.
 fn next_row(edit reader: csv.Reader, lines: [Str], width: Size?) -> Bool {
-  has_row = reader.next() catch bad {
-    // Such a row ends where it can't be read any further.
-    if width is some(cells) and is_run_on(lines[reader.line - 1..bad.line], cells) {
-      fail runs_on(reader.line)
+  loop {
+    has_row = reader.next() catch bad {
+      // Such a row ends where it can't be read any further.
+      if width is some(cells) and is_run_on(lines[reader.line - 1..bad.line], cells) {
+        fail runs_on(reader.line)
+      }
+
+      fail bad
     }
 
-    fail bad
-  }
+    if not has_row { return false }
 
-  if not has_row { return false }
+    // The reader only skips a line that's empty.
+    if not looks_blank(lines[reader.line - 1]) { break }
+  }
 
   last_line = reader.line + reader.row.sum(cell => cell.count("\n"))
   if is_run_on(lines[reader.line - 1..last_line], width else reader.row.size) {
@@ -108,7 +122,7 @@ fn find_column(headings: [Text], column: Str, line: Size) -> Size {
 
 // A cell that stands alone, to be read by the same rules as a file's.
 pub fn Row.of_cell(column: Str, cell: Str) -> Row {
-  Row { line: 1, cells: Map.of_pairs([("{column}", "{unicode.trim(cell)}")]) }
+  Row { line: 1, cells: Map.of_pairs([("{column}", contents(cell))]) }
 }
 
 pub fn Row.mistake(self, take message: Text) -> Mistake { Mistake { line: @line, message } }
