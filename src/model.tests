@@ -119,6 +119,12 @@ pub fn unneeded(plans: [Plan], years: [List<Loss>]) -> List<Peril> {
   found
 }
 
+// The perils of these losses that no plan covers, in the order that they first appear.
+pub fn unknown(plans: [Plan], losses: [Loss]) -> List<Peril> {
+  perils = Set.of(losses.map(loss => loss.peril)).keys()
+  perils.filter(peril => plans.all(plan => not plan.covers.has(peril)))
+}
+
 pub fn cash(cents: Int) -> Text { "{(cents / 100).with_commas()}.{(cents % 100).zero_pad(2)}" }
 
 pub fn cell(cents: Int?) -> Text {

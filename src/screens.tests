@@ -97,6 +97,21 @@ fn versus(listed: [Plan], row: Int, costs: [Int]) -> Text {
   }
 }
 
+// A screen has to warn of every year that it has figures for.
+fn Visit.unknown_perils(self, has_every_year: Bool) -> List<Text> {
+  chosen = model.unknown(@in_file(), @losses())
+  var names = chosen.map(peril => "{peril.name}")
+  if not has_every_year { return names }
+
+  for peril in model.unknown(@in_file(), @years.flat_map(losses => losses)) {
+    first = @years.find_where(losses => losses.any(loss => loss.peril == peril))
+      else panic("some year has it")
+    if not chosen.has(peril) { names.push("{peril.name} (in Y{first})") }
+  }
+
+  names
+}
+
 // Only the ranking names any unneeded coverages.
 fn Visit.check_heading(self, screen: Screen, unneeded: [Peril] = []) {
   lost = cash(@losses().sum(loss => loss.cents))
@@ -119,12 +134,11 @@ fn Visit.check_heading(self, screen: Screen, unneeded: [Peril] = []) {
     lines.push("Must cover: {@ticked.map(peril => peril.name).join(", ")}")
   }
 
-  perils = Set.of(@losses().map(loss => loss.peril)).keys()
-  unknown = perils.filter(peril => @in_file().all(plan => not plan.covers.has(peril)))
+  unknown = @unknown_perils(has_every_year: screen.text.contains("vs. best rival"))
   if unknown.is_empty() {
     expect not screen.text.contains("No loaded policy")
   } else {
-    lines.push("No loaded policy covers: {unknown.map(peril => peril.name).join(", ")}")
+    lines.push("No loaded policy covers: {unknown.join(", ")}")
   }
 
   if unneeded.is_empty() {
@@ -649,6 +663,20 @@ test "with few claims, the unneeded coverages are in the model's order" (seed: u
   visit.years.remove_range(0, 1 + rng.below(2))
   var program = visit.start()
   visit.check_ranking(program.press(""))
+}
+
+// Nor do they often have a loss that no plan covers.
+test "with few coverages, each screen warns of all the years that it shows" (seed: u64) {
+  set_time_limit(120s)
+  var rng = random.new(seed), visit = random_visit(edit rng)
+  for edit plan in visit.plans { plan.covers = [:flood] }
+  visit.years = List.filled_by(5, _ => List.filled_by(rng.below(3), _ => {
+    Loss { peril: pick(edit rng, Peril.all), cents: 100_00 }
+  }))
+
+  var program = visit.start()
+  back = browse_terms(edit rng, edit visit, edit program)
+  visit.check_ranking(back)
 }
 
 // Few seeds make a table that's too long to fit.
