@@ -56,7 +56,7 @@ None.
 - Names of columns, coverages, years, policies and insurers match whatever their case, the spaces around them, the kind or number of spaces between their words, and any invisible characters. One insurer can't have two policies of the same name.
 - The invisible characters are those that Unicode calls default-ignorable, such as U+200B. A whole line that has only those and spaces is skipped, as an empty one is.
 - A comma or a line break inside one of a policy's coverages is a mistake, since it may have been meant as two.
-- A claim's coverage that no loaded policy has counts as uncovered, and is named at the top of the screen in case it's misspelled.
+- A claim's coverage that no loaded policy has counts as uncovered, and is named at the top of the screen in case it's misspelled. On the screen of what it takes to win, the other years' follow the chosen year's, by year and then by claim, whether or not those years are in view.
 - There's no fixed list of coverages, and no guessing at spelling. The ranking screen, and no other, names the coverages that no sample claim needs, on a line of their own, whatever the year and the filter. Each is named once, as it's first spelled. Those that the fewest policies have come first, and equal counts go by first appearance in the file.
 - A `customer_percent` above 0 and below 1 is a mistake unless it ends in a % sign. The message quotes it and asks for the sign, even if it has another fault, as `0.125` and `.2` do.
 - An amount has at most two decimals, so `1.500` is refused and not guessed at. No amount, and no year's losses together, may pass 1,000,000,000,000, which keeps the arithmetic exact in 64 bits.

@@ -32,6 +32,30 @@ pub fn Catalog.read(policies_csv: [u8], claims_csv: [u8]) -> Catalog {
   Catalog { policies, coverages, years }
 }
 
+// Returns the coverages that the claims of these years need and no policy was loaded with, in the
+// order that they're met. Each has the first of those years that needs it.
+pub fn Catalog.unknown_coverages(self, years: [Size]) -> Map<Text, Size> {
+  require years.all(year => year < @years.size)
+
+  claim every name: Text {
+    result.has(name)
+      == (not @coverages.has(name)
+        and years.any(year => @years[year].claims.any(loss => loss.coverage == name)))
+  }
+
+  known = Set.of(@coverages)
+  var found = Map<Text, Size>()
+  for year in years {
+    for loss in @years[year].claims {
+      if not known.has(loss.coverage) and not found.has(loss.coverage) {
+        found[loss.coverage] = year
+      }
+    }
+  }
+
+  found
+}
+
 // Returns the coverages that some policy has and no claim in any year needs. The rarest are the
 // likeliest slips, so they come first. Equal counts keep the file's order.
 pub fn Catalog.unneeded_coverages(self) -> List<Text> {

@@ -64,9 +64,3 @@ pub fn Listing.best_rival(self, row: Size) -> Size? {
 
   if @rows.size < 2 { none } else if row == 0 { 1 } else { 0 }
 }
-
-// Returns the coverages that the year's claims need and no policy was loaded with, listed or not.
-pub fn Listing.coverages_nobody_has(self) -> List<Text> {
-  needed = Set.of(@year().claims.map(loss => loss.coverage))
-  needed.difference(Set.of(@catalog.coverages)).keys()
-}

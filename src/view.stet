@@ -12,6 +12,7 @@ import ./wording
 pub fn show(edit state: App) {
   if not state.on_trial.is_empty() { trial_line(state) }
   heading(state.listing)
+  warn_of_unknown_coverages(state)
   match state.screen {
     :ranking => ranking_view.show(edit state)
     :policy | :unlisted(_) => policy_view.show(edit state)
@@ -50,10 +51,22 @@ fn heading(listed: Listing) {
   })
 
   if not listed.required.is_empty() { ui.label(" Must cover: {listed.required.join(", ")}") }
+}
 
-  // Such a loss may be meant, but a misspelled coverage looks just the same.
-  unknown = listed.coverages_nobody_has()
-  if not unknown.is_empty() {
-    ui.label(" No loaded policy covers: {unknown.join(", ")}", style: wording.losing)
+// Such a loss may be meant, but a misspelled coverage looks just the same.
+fn warn_of_unknown_coverages(state: App) {
+  (source, chosen) = (state.loaded, state.listing.year_index)
+  unknown = if state.screen is :terms(shown) {
+    shown.outlook.unknown_coverages
+  } else {
+    source.unknown_coverages([chosen])
   }
+
+  if unknown.is_empty() { return }
+
+  names = unknown.map((name, year) => {
+    if year == chosen { name } else { "{name} (in {source.years[year].name})" }
+  })
+
+  ui.label(" No loaded policy covers: {names.join(", ")}", style: wording.losing)
 }
