@@ -1,0 +1,69 @@
+// The line at the top, when the names of the policies on trial are many or long.
+import random { Rng }
+import extra/term_ui as ui
+import extra/tui
+import ./app { App }
+import ./catalog { Catalog, Year }
+import ./driver { Program }
+import ./policy { Claim, Policy }
+
+// A name's first word is its own, and has no digits.
+fn first_word(at: Int) -> Text { "Plan{Char(u8(at) + 'A')}" }
+
+// A control character is drawn as ?, and so takes a column.
+fn random_name(edit rng: Rng, at: Int) -> Text {
+  filler = ["x", " 保险", "e\u{301}", "\x01"][rng.below(4)]
+  "{first_word(at)}{filler.repeat([0, 1, 2, 3, 5, 8, 13, 60][rng.below(8)])}"
+}
+
+// Every policy is listed, in the file's order. Those at `tried` are on trial.
+fn with_trials(names: [Text], tried: [Int], columns: Size) -> Program {
+  policies = names.map(name => Policy { name, covers: ["fire"] })
+  year = Year { name: "Y", claims: [Claim { coverage: "fire", amount: 5 }] }
+  var state = App.new(Catalog { policies, coverages: ["fire"], years: [year] })
+  for at in tried {
+    state.selected = at
+    state.try_value(:yearly_limit(9))
+  }
+
+  Program { state, session: ui.Session.new((columns, 24)) }
+}
+
+// Tries each ending, from the one with the most names. The line starts with a space.
+fn expected_line(names: [Text], tried: [Int], open: Int, columns: Int) -> Text {
+  start = "Trying other terms for: "
+  whole = "{start}{tried.map(at => names[at]).join(", ")}"
+  if tui.display_width(whole) < columns { return whole }
+
+  ordered = tried.sorted_by(at => at != open).map(at => names[at])
+  for count in reverse 1..ordered.size {
+    line = "{start}{ordered[..count].join(", ")} and {ordered.size - count} more"
+    if tui.display_width(line) < columns { return line }
+  }
+
+  ending = if ordered.size > 1 { " and {ordered.size - 1} more" } else { "" }
+  "{start}{tui.truncate(ordered[0], columns - 1 - start.size - ending.size)}{ending}"
+}
+
+test "every policy on trial is named or counted, and the open one is named" (seed: u64) {
+  set_time_limit(120s)
+  var rng = random.new(seed)
+  names = List.filled_by(2 + rng.below(15), at => random_name(edit rng, at))
+  some_tried = rng.below(names.size)
+  tried = List.filled_by(names.size, at => at).filter(at => at == some_tried or rng.below(3) > 0)
+  columns = [80, 50 + rng.below(100)][rng.below(2)]
+  var program = with_trials(names, tried, columns)
+
+  open = rng.below(names.size)
+  program.state.selected = open
+
+  // These lead to the ranking, the policy, what it takes, and the chart.
+  for keys in ["", "\r", "w", "\x1b\r"] {
+    program.press(keys)
+    line = program.top()
+    named = tried.filter(at => line.contains(first_word(at)))
+    counted = line.words().filter_map(word => word.to_int()).sum()
+    expect named.size + counted == tried.size and named.has(open) == tried.has(open)
+    expect line == expected_line(names, tried, open, columns).replace("\x01", "?")
+  }
+}
