@@ -18,7 +18,7 @@ None.
 12. During a trial, every cost, rank and win is what loading a file with those terms would give, and the screen says that it's a trial.
 13. With no trial, and after `u`, every cost, rank and win is as loaded.
 14. `t` changes one coverage of one policy, and no other term, policy or claim.
-15. The line at the top names a policy exactly when one of its terms, or its set of coverages, differs from what was loaded.
+15. The line at the top names or counts a policy exactly when one of its terms, or its set of coverages, differs from what was loaded. If the open or selected policy is one of them, it's always named.
 16. Two one-line rows of a file never load as one.
 17. What looks blank is read as blank.
 
@@ -46,6 +46,7 @@ None.
 - If the years don't all fit, those around the chosen one are shown. With under three rows for them, their headings go first, and then the count of those left out.
 - A field holds a cell's contents: spaces around the value are ignored, and CSV's quotes are refused. The reason is the file's message without a line number, and stays until the next Enter.
 - While a field is open, `u` and `y` are typed into it too, and the selection can't move.
+- The first name in the line of trials keeps at least four columns, so in a terminal of about 40 columns or fewer the count can be cut.
 - A term is on trial if its value differs from the loaded one, however it's written, so `500.0` ends a trial of a loaded `500`.
 - A policy's coverages are named as they're tried: the loaded ones that it has, in the loaded order, and then the gained ones, in the order gained.
 - `t` may take away a policy's last coverage, which a file can't do. The policy then covers "nothing", and is priced as one whose coverages no claim needs.

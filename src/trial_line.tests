@@ -67,3 +67,15 @@ test "every policy on trial is named or counted, and the open one is named" (see
     expect line == expected_line(names, tried, open, columns).replace("\x01", "?")
   }
 }
+
+test "a very narrow line keeps the start of the open policy's name" {
+  (columns, ending) = each((40, "Bet… and 1 more"), (36, "Bet… and 1…"))
+  var program = with_trials(["Alpha plan", "Beta plan"], [0, 1], columns)
+  program.press("")
+  expect program.top() == "Trying other terms for: {ending}"
+}
+
+test "a large count isn't cut short" {
+  names = List.filled(1500, "Plan ".repeat(20))
+  expect fitted(names, none, 30) == "Plan Plan Plan… and 1,499 more"
+}

@@ -7,10 +7,11 @@ import ./pickers
 import ./policy_view
 import ./ranking_view
 import ./terms_view
+import ./trial_line
 import ./wording
 
 pub fn show(edit state: App) {
-  if not state.on_trial.is_empty() { trial_line(state) }
+  if not state.on_trial.is_empty() { trial_line.show(state) }
   heading(state.listing)
   warn_of_unknown_coverages(state)
   match state.screen {
@@ -36,11 +37,6 @@ fn common_keys(edit state: App) {
   can_undo = not state.on_trial.is_empty() and state.screen is not :chart(_)
   if can_undo and ui.is_pressed(:char('u'), help: "undo trials") { state.end_trials() }
   if ui.is_pressed(:char('q'), help: "quit") { ui.quit() }
-}
-
-fn trial_line(state: App) {
-  names = state.on_trial.map(at => wording.full_name(state.loaded.policies[at]))
-  ui.label(" Trying other terms for: {names.join(", ")}", style: wording.tried)
 }
 
 fn heading(listed: Listing) {
