@@ -507,3 +507,20 @@ test "a claim whose description only looks filled is listed by its coverage" {
 test "a tried limit that only looks filled is no limit" {
   expect screen_after("w{end}\r\u{200b}\r").contains("Yearly limit no limit (loaded 2,000.00)")
 }
+
+test "a description of two lines is listed on one" {
+  expect screen_of(samples.edited("Checkup", "\"Checkup\nand shots\""), "\r")
+    .contains("\nCheckup and shots wellness 140.00")
+}
+
+test "a line break or a tab in a policy's name shows as a space" {
+  source = samples.edited("Everyday", "\"Everyday{each("\n", "\t")}Care\"")
+  expect frame_after(source, "").text().contains("Everyday Care (Northpaw) covers")
+  expect frame_after(source, "\r").text().contains("╭ Everyday Care (Northpaw) ─")
+}
+
+test "a year's name of two lines is on one in the picker, and beside its figures" {
+  source = samples.edited("Typical year,Checkup", "\"Typical\nyear\",Checkup")
+  expect screen_of(source, "y").contains("Typical year 4 claims")
+  expect screen_of(source, "w").contains("\nTypical year 631.15")
+}
