@@ -56,6 +56,7 @@ None.
 - `t`, `w` and `u` are in the key hints only when they'd do something. None works while a picker is open.
 - Names of columns, coverages, years, policies and insurers match whatever their case, the spaces around them, the kind or number of spaces between their words, and any invisible characters. One insurer can't have two policies of the same name.
 - The invisible characters are those that Unicode calls default-ignorable, such as U+200B. A whole line that has only those and spaces is skipped, as an empty one is.
+- Any of Unicode's spaces and line breaks count toward a run that shows as one space, and so do invisible characters between them.
 - A comma or a line break inside one of a policy's coverages is a mistake, since it may have been meant as two.
 - A claim's coverage that no loaded policy has counts as uncovered, and is named at the top of the screen in case it's misspelled. On the screen of what it takes to win, the other years' follow the chosen year's, by year and then by claim, whether or not those years are in view.
 - There's no fixed list of coverages, and no guessing at spelling. The ranking screen, and no other, names the coverages that no sample claim needs, on a line of their own, whatever the year and the filter. Each is named once, as it's first spelled. Those that the fewest policies have come first, and equal counts go by first appearance in the file.

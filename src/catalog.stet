@@ -97,11 +97,18 @@ fn coverage_counts(policies: [Policy]) -> Map<Text, Int> {
   counts
 }
 
+// Every name and description is kept in this form, so that no screen has to tidy one.
+fn one_line(name: Str) -> Text {
+  unicode.words(name).filter(word => not looks_blank(word)).join(" ")
+}
+
+expect one_line("Cut\tpaw,\r\nleft \u{200b} side") == "Cut paw, left side"
+
 // Gives each coverage the spelling that it first had, so that the rest of the program can use `==`.
 type Spellings { by_key: Map<Text, Text> = Map() }
 
 fn Spellings.first(edit self, name: Str) -> Text {
-  @by_key.get_or_insert(name_key(name), "{unicode.trim(name)}")
+  @by_key.get_or_insert_by(name_key(name), () => one_line(name))
 }
 
 fn read_policies(file: [u8], edit spellings: Spellings) -> List<Policy> {
@@ -109,7 +116,7 @@ fn read_policies(file: [u8], edit spellings: Spellings) -> List<Policy> {
   sheet.each_row(file, policy_columns, row => {
     found = read_policy(row, edit spellings)
     if not seen.add((name_key(found.name), name_key(found.insurer))) {
-      fail row.mistake("this insurer already has a policy named {found.name}")
+      fail row.mistake("this insurer already has a policy named {row.text("policy")}")
     }
 
     policies.push(found)
@@ -139,7 +146,12 @@ fn read_policy(row: Row, edit spellings: Spellings) -> Policy {
 
   if covers.is_empty() { fail row.mistake("covers is blank") }
 
-  var offer = Policy { name: row.filled_text("policy"), insurer: row.text("insurer"), covers }
+  var offer = Policy {
+    name: one_line(row.filled_text("policy")),
+    insurer: one_line(row.text("insurer")),
+    covers,
+  }
+
   for column in Term.all { offer = column.read(row).applied_to(offer) }
   offer
 }
@@ -149,7 +161,7 @@ fn read_years(file: [u8], edit spellings: Spellings) -> List<Year> {
   sheet.each_row(file, claim_columns, row => {
     name = row.filled_text("year")
     key = name_key(name)
-    edit year = years.get_or_insert(key, Year { name })
+    edit year = years.get_or_insert_by(key, () => Year { name: one_line(name) })
     loss = read_claim(row, edit spellings) else return
 
     // This keeps every total that's worked out from the year far from overflowing.
@@ -177,9 +189,9 @@ fn read_claim(row: Row, edit spellings: Spellings) -> Claim? {
   if coverage.has(';') { fail row.mistake("a claim has only one coverage") }
 
   description = if row.text("description").is_empty() {
-    coverage[..]
+    coverage
   } else {
-    row.text("description")
+    one_line(row.text("description"))
   }
 
   Claim { coverage, amount: row.amount("amount"), description }

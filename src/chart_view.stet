@@ -1,11 +1,12 @@
 // The deeper screen: where one policy beats the others, as one claim grows.
+import unicode
 import extra/term_ui as ui
 import extra/tui { Style }
 import ./app { App }
 import ./chart { Chart, Tally }
 import ./plot
 import ./sweep { Span }
-import ./wording { cash, shortened }
+import ./wording { cash }
 
 // A longer list scrolls.
 const max_span_rows = 5
@@ -48,8 +49,9 @@ fn caption(shown: Chart, room: Size) -> Text {
   start = "Steps of {cash(shown.sizes.step)} in "
   end = ", {cash(loss.amount)} in the sample)"
   spare = room - start.size - " (".size - end.size
-  coverage = shortened(loss.coverage, max(spare / 2, spare - tui.display_width(loss.description)))
-  description = shortened(loss.description, spare - tui.display_width(coverage))
+  coverage =
+    unicode.truncate(loss.coverage, max(spare / 2, spare - tui.display_width(loss.description)))
+  description = unicode.truncate(loss.description, spare - tui.display_width(coverage))
   "{start}{description} ({coverage}{end}"
 }
 

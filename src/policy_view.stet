@@ -1,4 +1,5 @@
 // One policy in the chosen year: why it ranks where it does, and who pays what on each claim.
+import unicode
 import extra/term_ui as ui
 import extra/tui { Style }
 import ./app { App }
@@ -141,9 +142,9 @@ fn causes_table(causes: [Cause], names: [Text], costs: [Breakdown], room: Size) 
 
 // Two insurers may use the same name, and two long names may start alike.
 fn distinct_headings(names: [Text], width: Size) -> List<Text> {
-  short = names.map(name => wording.shortened(name, width))
+  short = names.map(name => unicode.truncate(name, width))
   if short is [own, theirs] and name_key(own) == name_key(theirs) {
-    return ["This policy", "Best rival"].map(role => wording.shortened(role, width))
+    return ["This policy", "Best rival"].map(role => unicode.truncate(role, width))
   }
 
   short

@@ -1,4 +1,5 @@
 // What every screen has: a heading that says what's being compared, and a line of keys.
+import unicode
 import extra/term_ui as ui
 import ./app { App }
 import ./chart_view
@@ -42,7 +43,7 @@ fn common_keys(edit state: App) {
 fn heading(listed: Listing) {
   ui.with_size(height: :fixed(1), (room, _) => {
     losses = ": {wording.losses(listed.year())}"
-    name = wording.shortened(listed.year().name, room - 1 - losses.size)
+    name = unicode.truncate(listed.year().name, room - 1 - losses.size)
     ui.label(" {name}{losses}", style: wording.strong)
   })
 

@@ -1,5 +1,4 @@
 // How amounts and terms are put into words, and the styles that the screens share.
-import unicode
 import extra/tui { Style }
 import ./catalog { Year }
 import ./money { Amount, Money, Percent }
@@ -37,14 +36,6 @@ pub fn rank(place: Size, is_tied: Bool) -> Text { "{if is_tied { "=" } else { ""
 pub fn full_name(offer: Policy) -> Text {
   if offer.insurer.is_empty() { offer.name } else { "{offer.name} ({offer.insurer})" }
 }
-
-// Fits a name on one line of this width. A cell of a file may have tabs and line breaks in it.
-pub fn shortened(name: Str, width: Int) -> Text {
-  unicode.truncate(unicode.words(name).join(" "), width)
-}
-
-expect shortened("Cut\tpaw,\r\nleft side", 14) == "Cut paw, left…"
-expect shortened("Cut paw", -1) == ""
 
 pub fn losses(year: Year) -> Text {
   if year.claims.is_empty() { return "no losses" }
