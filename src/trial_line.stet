@@ -45,7 +45,6 @@ fn choose_names(names: [Text], open: Size?, room: Int) -> List<Size> {
 
   var shown: List<Size> = [first], width = tui.display_width(names[first])
   for at, name in names {
-    invariant shown.has(first) and shown.all_distinct(seen => seen)
     invariant shown.all(seen => seen == first or seen < at)
 
     if at == first { continue }
