@@ -185,3 +185,14 @@ test "a line that looks blank is skipped as an empty one is" {
   found = rows("{blank}\nname,notes\n{blank}\r\na,b\n{blank}", ["name"])
   expect found.map(row => (row.line, "{row.text("name")}")) == [(4, "a")]
 }
+
+// A panic fails this test.
+test "any short file is read, or else refused at one of its lines" {
+  var files: List<Text> = [each("", "name,notes\n")]
+  for _ in 0..6 {
+    files = files.flat_map(file => "a,\"\n\r\u{feff}".char_list().map(next => "{file}{next}"))
+    for file in files {
+      if mistake_in(file) is some(mistake) { expect 1 <= mistake.line <= 1 + file.count("\n") }
+    }
+  }
+}
