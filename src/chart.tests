@@ -1,12 +1,11 @@
-import ./catalog { Catalog, Year }
-import ./policy { Claim, Policy }
+import ./policy { Policy }
+import ./samples { fire, one_year }
 
 const plain = Policy { name: "Plain", premium: 10, covers: ["fire"] }
 
 // Charts a year's only claim for the cheapest policy. The third is listed only if it covers fire.
 fn chart_of(third: Policy, amount: Amount) -> Chart {
-  year = Year { name: "Y", claims: [Claim { coverage: "fire", amount }] }
-  source = Catalog { policies: [plain, plain, third], coverages: [], years: [year] }
+  source = one_year([plain, plain, third], [fire(amount)])
   Chart.new(Frozen.of(Listing.new(Frozen.of(source), ["fire"], 0)), 0, 0)
 }
 

@@ -1,6 +1,5 @@
-import ./catalog { Catalog, Year }
 import ./money { max_amount }
-import ./policy { Claim }
+import ./samples { fire, one_year }
 
 const free = Policy { name: "Free", covers: ["fire"] }
 const flat = Policy { ..free, name: "Flat", premium: 1 }
@@ -10,8 +9,7 @@ fn capped_at(limit: Amount) -> Policy { Policy { ..free, yearly_limit: limit } }
 
 // The first step for the first of these policies, in a year that has just this claim.
 fn step_for(take policies: List<Policy>, amount: Amount) -> Amount {
-  year = Year { name: "Y", claims: [Claim { coverage: "fire", amount }] }
-  listed = Listing.new(Frozen.of(Catalog { policies, coverages: [], years: [year] }), [], 0)
+  listed = Listing.new(Frozen.of(one_year(policies, [fire(amount)])), [], 0)
   own = listed.rows.find_where(row => row.policy == 0) else panic("there's no filter")
   scale.step_at(choose(listed, own, 0))
 }

@@ -4,11 +4,12 @@ import random { Rng }
 import extra/term_ui as ui
 import extra/tui { Frame }
 import ./app { App }
-import ./catalog { Catalog, Year }
+import ./catalog { Catalog }
 import ./chart { Chart }
 import ./driver
 import ./money { Amount, Money }
 import ./policy { Claim, Policy }
+import ./samples { catalog_of, one_year }
 import ./term { Term, Value }
 import ./view
 import ./wording { cash }
@@ -44,8 +45,9 @@ fn random_catalog(edit rng: Rng) -> Catalog {
     description: random_name(edit rng, "Shed"),
   })
 
-  year = Year { name: random_name(edit rng, "Year"), claims }
-  Catalog { policies, coverages: [coverages[0]], years: [year] }
+  var source = one_year(policies, claims)
+  source.years[0].name = random_name(edit rng, "Year")
+  source
 }
 
 fn render(edit session: ui.Session, edit state: App) -> Frame {
@@ -206,7 +208,7 @@ test "the two columns of causes never have the same heading" {
     covers: ["fire"],
   })
 
-  var state = App.new(Catalog { policies, coverages: ["fire"], years: [Year { name: "Quiet" }] })
+  var state = App.new(one_year(policies, []))
   var session = ui.Session.new((80, 24))
 
   lines = press(edit session, edit state, "\r").text.lines().map(line => "{line}")
@@ -219,18 +221,16 @@ test "the two columns of causes never have the same heading" {
 // line break, so it gets `flat_gap`. Both warnings have something to name.
 fn spaced_catalog(gap: Str, flat_gap: Str) -> Catalog {
   policies = """
-    policy,insurer,premium,covers,claim_deductible,yearly_deductible,customer_percent,claim_limit,yearly_limit
     "Plan~one","Big~firm",1,"house^fire;hail^storm",,,,,
     "Plan~two","Small~firm",2,"house^fire",,,,,
     """
   claims = """
-    year,description,coverage,amount
     "Bad~year","Shed~burns","house~fire",50
     "Bad~year",,"black~mold",50
     "Wet~year","Roof~leaks","heavy~rain",50
     """
 
-  Catalog.read(policies.replace("~", gap).replace("^", flat_gap), claims.replace("~", gap))
+  catalog_of(policies.replace("~", gap).replace("^", flat_gap), claims.replace("~", gap))
 }
 
 fn random_gap(edit rng: Rng, pieces: [Str]) -> Text {

@@ -1,5 +1,5 @@
-import ./catalog { Catalog, Year }
-import ./samples
+import ./catalog { Catalog }
+import ./samples { fire, one_year }
 
 fn needs(take source: Catalog, name: Str, year: Size = 0, required: [Text] = []) -> List<Need> {
   listed = Listing.new(Frozen.of(source), required, year)
@@ -37,13 +37,8 @@ test "no single term is enough in 8 of the sample's 32 losing pairs" {
 // What a free policy that pays for everything needs, against a rival that costs this much.
 fn needs_against(rival_cost: Amount, loss: Amount) -> List<Need> {
   free = Policy { name: "Free", covers: ["fire"] }
-  source = Catalog {
-    policies: [free, Policy { ..free, name: "Rival", premium: rival_cost }],
-    coverages: ["fire"],
-    years: [Year { name: "Y", claims: [Claim { coverage: "fire", amount: loss }] }],
-  }
-
-  needs(source, "Free")
+  rival = Policy { ..free, name: "Rival", premium: rival_cost }
+  needs(one_year([free, rival], [fire(loss)]), "Free")
 }
 
 test "a tie isn't a win" { expect needs_against(0, 5).all(found => found is :not_alone) }

@@ -1,5 +1,6 @@
-import ./catalog { Catalog, Year }
-import ./policy { Claim, Policy }
+import ./catalog { Catalog }
+import ./policy { Policy }
+import ./samples { fire, one_year }
 
 const lean = Policy { name: "Lean", premium: 100, covers: ["fire"], yearly_deductible: 500 }
 
@@ -10,19 +11,9 @@ const capped = Policy {
   yearly_limit: 2000,
 }
 
-fn listing_of(
-  take policies: List<Policy>,
-  take required: List<Text>,
-  take claims: List<Claim>,
-) -> Listing {
-  source = Catalog { policies, coverages: [], years: [Year { name: "Y", claims }] }
-  Listing.new(Frozen.of(source), required, 0)
-}
-
-fn fire(amount: Amount) -> Claim { Claim { coverage: "fire", amount } }
-
 // Varies the first claim from 0 to 5,000.
-fn winners(listed: Listing) -> List<Text> {
+fn winners(take source: Catalog, required: [Text] = []) -> List<Text> {
+  listed = Listing.new(Frozen.of(source), required, 0)
   points = sweep(listed, 0, 0, Scale.around(0, scale.zoom_to_reach(5000)))
   spans(points).map(span => {
     names = points[span.first].cheapest.map(row => listed.policy_at(row).name).sorted().join("=")
@@ -31,7 +22,7 @@ fn winners(listed: Listing) -> List<Text> {
 }
 
 test "a policy can win at both ends, with a tie at each crossing" {
-  expect winners(listing_of([lean, capped], [], [fire(1)])) == [
+  expect winners(one_year([lean, capped], [fire(1)])) == [
     "0.00-100.00 Lean",
     "200.00-200.00 Capped=Lean",
     "300.00-2200.00 Capped",
@@ -41,13 +32,13 @@ test "a policy can win at both ends, with a tie at each crossing" {
 }
 
 test "the year's other claims still use up the deductible and the limit" {
-  expect winners(listing_of([lean, capped], [], [fire(1), fire(1050)]))
+  expect winners(one_year([lean, capped], [fire(1), fire(1050)]))
     == ["0.00-1200.00 Capped", "1300.00-5000.00 Lean"]
 }
 
 test "a policy that's filtered out is no rival" {
   dear = Policy { name: "Dear", premium: 9000, covers: ["fire", "flood"] }
-  expect winners(listing_of([lean, capped, dear], ["flood"], [fire(1)])) == ["0.00-5000.00 Capped"]
+  expect winners(one_year([lean, capped, dear], [fire(1)]), ["flood"]) == ["0.00-5000.00 Capped"]
 }
 
 test "a point has the policy's rank, and its gap to the best of the others" {

@@ -1,5 +1,5 @@
-import ./catalog { BadPolicies, Catalog }
-import ./samples
+import ./catalog { BadPolicies }
+import ./samples { catalog_of }
 
 test "a typed value is read, or refused, just as its cell in the file is" {
   chosen = each(Term.all)
@@ -21,8 +21,8 @@ test "a typed value is read, or refused, just as its cell in the file is" {
   )
 
   cells = Term.all.map(other => if other == chosen { "{typed}" } else { "7" })
-  file = "{samples.policies_csv.lines()[0]}\nA,,{cells[0]},fire,{cells[1..].join(",")}"
-  loaded = Catalog.read(file, samples.claims_csv) catch BadPolicies(bad) {
+  row = "A,,{cells[0]},fire,{cells[1..].join(",")}"
+  loaded = catalog_of(row) catch BadPolicies(bad) {
     _ = chosen.read_typed(typed) catch mistake {
       expect mistake.message == bad.mistake.message
       return

@@ -1,7 +1,6 @@
 // The screen of what it takes to win, and trials, at 80 by 24.
-import ./catalog { Catalog }
 import ./driver { after, down, end, escape, home, up }
-import ./samples
+import ./samples { catalog_of, claim_rows }
 
 test "a loser sees what to change, in whichever year is picked" {
   var program = after("{down}{down}w")
@@ -63,7 +62,7 @@ test "w opens nothing without another listed policy" {
     ("A,,1,fire,,,,,\nB,,1,flood,,,,,", "f {down} \r"),
   )
 
-  source = Catalog.read("{samples.policies_csv.lines()[0]}\n{rows}", samples.claims_csv)
+  source = catalog_of(rows)
   expect after("{keys}w", source).text == after(keys, source).text
 }
 
@@ -83,7 +82,7 @@ test "if the years don't all fit, the chosen one is in view and the rest are cou
   count = each(10, 11, 12, 13, 30)
   chosen = each(0, count / 2, count - 1)
   years = List.filled_by(count, year => "Year {year},,,\n").join("")
-  source = Catalog.read(samples.policies_csv, "{samples.claims_csv.lines()[0]}\n{years}")
+  source = catalog_of(claims: years)
 
   program = after("wy{down.repeat(chosen)}\r", source)
   in_view = program.text.count(" 96.00 1 -84.00\n")
@@ -193,7 +192,7 @@ test "u ends all trials on any screen but a chart, and is in the hints there" {
 
 test "a loaded value that doesn't fit beside the tried one goes under it" {
   rows = "A,,1000000000000,fire,,,,,\nB,,1000000000000,fire,,,,,"
-  source = Catalog.read("{samples.policies_csv.lines()[0]}\n{rows}", samples.claims_csv)
+  source = catalog_of(rows)
   expect after("w\r999999999999\r", source).selection == """
     Premium 999,999,999,999.00 at most 999,999,999,999.99
     loaded 1,000,000,000,000.00
@@ -211,17 +210,17 @@ test "no click takes the typing away from an open field" {
 
 test "a long ranking scrolls to wherever a trial, or its end, moves the selected policy" {
   rows = List.filled_by(60, n => "P{n},,{n},fire,,,,,\n").join("")
-  source = Catalog.read("{samples.policies_csv.lines()[0]}\n{rows}", samples.claims_csv)
+  source = catalog_of(rows)
   var program = after("w\r99\r{escape}", source)
   expect program.selection.starts_with("60 P0 99.00")
   program.press("u")
   expect program.selection.starts_with("1 P0 0.00")
 }
 
-const misspelled_surgery = samples.claims_csv.replace("Surgery,illness", "Surgery,ilness")
+const misspelled_surgery = claim_rows.replace("Surgery,illness", "Surgery,ilness")
 
 test "another year's figures come with a warning of a coverage that no policy has" {
-  var program = after("{down}{down}", Catalog.read(samples.policies_csv, misspelled_surgery))
+  var program = after("{down}{down}", catalog_of(claims: misspelled_surgery))
   expect not program.text.contains("No loaded policy")
   program.press("w")
   expect program.shows("No loaded policy covers: ilness (in Long illness)")
@@ -232,7 +231,7 @@ test "another year's figures come with a warning of a coverage that no policy ha
 
 test "that warning names the chosen year's coverages first" {
   claims = "{misspelled_surgery}Typical year,Boarding,kennel,90\n"
-  var program = after("w", Catalog.read(samples.policies_csv, claims))
+  var program = after("w", catalog_of(claims: claims))
   expect program.shows("No loaded policy covers: kennel, ilness (in Long illness)")
   program.press("y{down}{down}\r")
   expect program.shows("No loaded policy covers: ilness, kennel (in Typical year)")
@@ -242,8 +241,8 @@ test "that warning names the chosen year's coverages first" {
 
 test "that warning goes by the years that are out of view too" {
   quiet = List.filled_by(30, n => "Quiet {n},,,\n").join("")
-  claims = "{samples.claims_csv}{quiet}Last,,kennel,90\n"
-  program = after("w", Catalog.read(samples.policies_csv, claims))
+  claims = "{claim_rows}{quiet}Last,,kennel,90\n"
+  program = after("w", catalog_of(claims: claims))
   expect program.shows("No loaded policy covers: kennel (in Last)")
   expect program.text.contains("more years left out") and not program.text.contains("\nLast ")
 }

@@ -1,6 +1,6 @@
 // Trying a policy with or without a claim's coverage, at 80 by 24.
 import ./driver { Program, after, down, end, escape, home, up }
-import ./samples
+import ./samples { catalog_of, claim_rows }
 
 expect switched(["b", "y"], "x", loaded: ["a", "b"]) == ["b", "y", "x"]
 expect switched(["b", "y", "x"], "a", loaded: ["a", "b"]) == ["a", "b", "y", "x"]
@@ -87,8 +87,8 @@ test "t does nothing on the other screens, or in a picker" {
 }
 
 test "the warnings go by the files alone" {
-  claims = "{samples.claims_csv}Typical year,Boarding,kennel,90\n"
-  var program = after("{down.repeat(6)}\r{end}", Catalog.read(samples.policies_csv, claims))
+  claims = "{claim_rows}Typical year,Boarding,kennel,90\n"
+  var program = after("{down.repeat(6)}\r{end}", catalog_of(claims: claims))
   expect program.stands(7, "1,050.00")
   program.press("t")
   expect program.stands(4, "960.00") and program.shows("No loaded policy covers: kennel")
@@ -108,8 +108,8 @@ test "a policy can lose its last coverage" {
 }
 
 test "the selected claim stays in view when a trial leaves fewer rows for a long year" {
-  claims = "{samples.claims_csv}{"Typical year,,illness,1\n".repeat(30)}Typical year,Last,dental,9"
-  var program = after("\r{end}", Catalog.read(samples.policies_csv, claims))
+  claims = "{claim_rows}{"Typical year,,illness,1\n".repeat(30)}Typical year,Last,dental,9"
+  var program = after("\r{end}", catalog_of(claims: claims))
   program.press("t")
   expect program.selection.starts_with("Last dental 9.00 0.00 9.00")
 }
@@ -152,12 +152,7 @@ test "u never swaps the open policy for another, if it was listed by a trial" {
   expect after("{listed}{each("", "w")}u").text == after(must_cover_wellness).text
 }
 
-fn fire_or_flood() -> Catalog {
-  Catalog.read(
-    "{samples.policies_csv.lines()[0]}\nA,,1,fire,,,,,\nB,,2,flood,,,,,",
-    "{samples.claims_csv.lines()[0]}\nY,,fire,5",
-  )
-}
+fn fire_or_flood() -> Catalog { catalog_of("A,,1,fire,,,,,\nB,,2,flood,,,,,", "Y,,fire,5") }
 
 test "what it takes to win closes if u takes away the last rival" {
   from = each("", "\r")

@@ -3,9 +3,9 @@ import random { Rng }
 import extra/term_ui as ui
 import extra/tui
 import ./app { App }
-import ./catalog { Catalog, Year }
 import ./driver { Program }
-import ./policy { Claim, Policy }
+import ./policy { Policy }
+import ./samples { fire, one_year }
 
 // A name's first word is its own, and has no digits.
 fn first_word(at: Int) -> Text { "Plan{Char(u8(at) + 'A')}" }
@@ -19,8 +19,7 @@ fn random_name(edit rng: Rng, at: Int) -> Text {
 // Every policy is listed, in the file's order. Those at `tried` are on trial.
 fn with_trials(names: [Text], tried: [Int], columns: Size) -> Program {
   policies = names.map(name => Policy { name, covers: ["fire"] })
-  year = Year { name: "Y", claims: [Claim { coverage: "fire", amount: 5 }] }
-  var state = App.new(Catalog { policies, coverages: ["fire"], years: [year] })
+  var state = App.new(one_year(policies, [fire(5)]))
   for at in tried {
     state.selected = at
     state.try_value(:yearly_limit(9))

@@ -1,7 +1,7 @@
 // A Session runs the view with no terminal.
 import extra/tui { Color, Frame }
 import ./catalog { Catalog }
-import ./samples
+import ./samples { catalog_of }
 
 const down = "\x1b[B"
 const left = "\x1b[D"
@@ -11,16 +11,6 @@ const escape = "\x1b"
 
 fn render(edit session: ui.Session, edit state: App) -> Frame {
   session.render((edit provider) => with ui.View = edit provider { show(edit state) })
-}
-
-// Makes a catalog from rows that have no headings.
-fn catalog_of(policies: Str, claims: Str) -> Catalog {
-  Catalog.read(
-    "{samples.policies_csv.lines()[0]}\n{policies}",
-    "{samples.claims_csv.lines()[0]}\n{claims}",
-  ) catch _ {
-    panic("the test's rows are valid")
-  }
 }
 
 fn frame_after(take source: Catalog, keys: Str) -> Frame {
@@ -152,9 +142,7 @@ test "a loss that no policy covers is pointed out, in case it's misspelled" {
 }
 
 fn misspelled_sample() -> Catalog {
-  policies =
-    samples.policies_csv.replace("Northpaw,420,accident;illness", "Northpaw,420,accident;ilness")
-  Catalog.read(policies, samples.claims_csv)
+  samples.edited("Northpaw,420,accident;illness", "Northpaw,420,accident;ilness")
 }
 
 test "a coverage that no claim needs is pointed out, and isn't taken for another" {
