@@ -1,5 +1,6 @@
-// Presses keys on an 80 by 24 screen and reads it back, for the tests of other modules.
+// Runs the view with no terminal, and reads back what it drew. Every test of a screen uses this.
 import extra/term_ui as ui
+import extra/tui { Event, Frame }
 import ./app { App }
 import ./catalog { Catalog }
 import ./samples
@@ -7,31 +8,71 @@ import ./view
 
 pub const up = "\x1b[A"
 pub const down = "\x1b[B"
+pub const right = "\x1b[C"
+pub const left = "\x1b[D"
 pub const home = "\x1b[H"
 pub const end = "\x1b[F"
 pub const escape = "\x1b"
+pub const backspace = "\x7f"
 
-// `text` and `selection` are from the last frame, without its borders and padding.
-pub data Program { state: App, session: ui.Session, text: Text = "", selection: Text = "" }
-
-fn squeezed(text: Str) -> Text {
-  text.lines().map(line => line.replace("│", " ").words().list().join(" ")).join("\n")
+// `frame` is the last one drawn. `text` is what it says and `selection` is its highlighted part,
+// both without borders, scroll bars or padding, so that a test doesn't depend on a column's width.
+pub data Program {
+  state: App,
+  session: ui.Session,
+  frame: Frame,
+  text: Text = "",
+  selection: Text = "",
 }
 
-pub fn Program.press(edit self, keys: Str) {
-  @session.send_keys(keys, uses_alt: false)
-  frame =
-    @session.render((edit provider) => with ui.View = edit provider { view.show(edit @state) })
-  (@text, @selection) = (squeezed(frame.text()), squeezed(ui.highlighted_text(frame)))
-}
+// Starts the program, and presses these keys. `size` is in columns and rows.
+pub fn after(
+  keys: Str,
+  take source: Catalog = samples.pet_insurance(),
+  size: (Int, Int) = (80, 24),
+) -> Program {
+  var program = Program {
+    state: App.new(source),
+    session: ui.Session.new(size),
+    frame: Frame.new(size),
+  }
 
-pub fn after(keys: Str, take source: Catalog = samples.pet_insurance()) -> Program {
-  var program = Program { state: App.new(source), session: ui.Session.new((80, 24)) }
   program.press(keys)
   program
 }
 
-// True if the screen has these whole lines.
+pub fn Program.press(edit self, keys: Str) {
+  @session.send_keys(keys, uses_alt: false)
+  @draw()
+}
+
+pub fn Program.send(edit self, take event: Event) {
+  @session.send_event(event)
+  @draw()
+}
+
+pub fn Program.resize(edit self, size: (Int, Int)) {
+  @session.resize(size)
+  @draw()
+}
+
+// A test only has to call this after it changes `state` itself.
+pub fn Program.draw(edit self) {
+  @frame =
+    @session.render((edit provider) => with ui.View = edit provider { view.show(edit @state) })
+  (@text, @selection) = (squeezed(@frame.text()), squeezed(ui.highlighted_text(@frame)))
+}
+
+fn squeezed(text: Str) -> Text {
+  var bare = "{text}"
+  for border in "│┃─╭╮╰╯┌┐└┘├┤".chars { bare = bare.replace("{border}", " ") }
+  bare.lines().map(line => line.words().list().join(" ")).join("\n")
+}
+
+// Every character in its place, for comparing two screens.
+pub fn Program.drawn(self) -> Text { @frame.text() }
+
+// True if the screen has these whole lines. An empty one stands for a rule or a blank row.
 pub fn Program.shows(self, lines: Str) -> Bool { "\n{@text}\n".contains("\n{lines}\n") }
 
 pub fn Program.top(self) -> Str { @text.cut('\n').0 }

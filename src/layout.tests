@@ -1,17 +1,12 @@
 // Checks that an 80 by 24 terminal shows what matters in full, however long the names and amounts
 // are. Whether those amounts are right is for screens.tests.
 import random { Rng }
-import extra/term_ui as ui
-import extra/tui { Frame }
-import ./app { App }
 import ./catalog { Catalog }
-import ./chart { Chart }
-import ./driver
+import ./driver { Program, after, backspace, down, escape }
 import ./money { Amount, Money }
 import ./policy { Claim, Policy }
 import ./samples { catalog_of, one_year }
 import ./term { Term, Value }
-import ./view
 import ./wording { cash }
 
 // It has no digits, so that any word on the screen that has one is a number.
@@ -50,27 +45,20 @@ fn random_catalog(edit rng: Rng) -> Catalog {
   source
 }
 
-fn render(edit session: ui.Session, edit state: App) -> Frame {
-  session.render((edit provider) => with ui.View = edit provider { view.show(edit state) })
-}
-
-data Screen { text: Text, selection: Text }
-
-fn press(edit session: ui.Session, edit state: App, keys: Str) -> Screen {
-  session.send_keys(keys, uses_alt: false)
-  frame = render(edit session, edit state)
-  text = frame.text()
-  expect text.words().filter(word => word.contains("…") and word.bytes.any(b => b.is_digit())) == []
-  expect_amounts(text, [state.listing.year().claims.sum(loss => loss.amount)])
-  Screen { text, selection: ui.highlighted_text(frame) }
+// Whichever screen the keys lead to has to cut no number, and have the year's losses.
+fn Program.press_and_check(edit self, keys: Str) {
+  @press(keys)
+  expect @text.words().filter(word => word.contains("…") and word.bytes.any(b => b.is_digit()))
+    == []
+  expect_amounts(@text, [@state.listing.year().claims.sum(loss => loss.amount)])
 }
 
 fn expect_amounts(text: Str, amounts: [Money]) {
   for amount in amounts { expect text.contains(cash(amount.abs())) }
 }
 
-fn Screen.check_ranking(self, state: App) {
-  (listed, row) = (state.listing, state.selected)
+fn Program.check_ranking(self) {
+  (listed, row) = (@state.listing, @state.selected)
   expect @selection.contains(listed.policy_at(row).name.first_bytes(5))
   expect_amounts(@selection, [listed.rows[row].total])
   if listed.rows[row].rank > 1 {
@@ -78,26 +66,31 @@ fn Screen.check_ranking(self, state: App) {
   }
 }
 
-fn Screen.check_policy(self, state: App) {
-  offer = state.listing.policy_at(state.selected)
-  claims = state.listing.year().claims
-  split = offer.settle(claims)[state.selected_claim]
-  expect_amounts(@selection, [claims[state.selected_claim].amount, split.insurer, split.customer()])
+fn Program.check_policy(self) {
+  offer = @state.listing.policy_at(@state.selected)
+  claims = @state.listing.year().claims
+  split = offer.settle(claims)[@state.selected_claim]
+  expect_amounts(@selection, [
+    claims[@state.selected_claim].amount,
+    split.insurer,
+    split.customer(),
+  ])
 
-  left = offer.left_after(claims, state.selected_claim)
+  left = offer.left_after(claims, @state.selected_claim)
   parts: List<Money> = [split.deductible(), split.share, split.over_limit, left.deductible]
   expect_amounts(@text, parts.filter(part => part > 0))
   expect_amounts(@text, [left.limit else panic("each policy has one")])
 
-  rival = state.listing.best_rival(state.selected) else panic("three are listed")
-  for row in [state.selected, rival] {
-    cost = state.listing.policy_at(row).breakdown(claims)
+  rival = @state.listing.best_rival(@state.selected) else panic("three are listed")
+  for row in [@state.selected, rival] {
+    cost = @state.listing.policy_at(row).breakdown(claims)
     causes = [cost.premium, cost.deductible, cost.share, cost.over_limit, cost.uncovered]
     expect_amounts(@text, causes.filter(cause => cause > 0) + [cost.total()])
   }
 }
 
-fn Screen.check_chart(self, shown: Chart) {
+fn Program.check_chart(self) {
+  :chart(shown) = @state.screen else panic("there's a claim and a rival")
   point = shown.point()
   sample = shown.listing.year().claims[shown.varied].amount
   expect_amounts(@text, [shown.sizes.step, sample, point.size, point.total])
@@ -112,21 +105,20 @@ fn Screen.check_chart(self, shown: Chart) {
 }
 
 fn check_screens(edit rng: Rng) {
-  var state = App.new(random_catalog(edit rng)), session = ui.Session.new((80, 24))
-  (state.selected, state.selected_claim) = (rng.below(3), rng.below(3))
+  var program = after("", random_catalog(edit rng))
+  (program.state.selected, program.state.selected_claim) = (rng.below(3), rng.below(3))
 
-  check_from_ranking(edit session, edit state, ["", "f \r"][rng.below(2)])
+  program.check_from_ranking(["", "f \r"][rng.below(2)])
 }
 
 // Checks the ranking that these keys lead to, and then the selected policy and its chart.
-fn check_from_ranking(edit session: ui.Session, edit state: App, keys: Str) {
-  ranking = press(edit session, edit state, keys)
-  ranking.check_ranking(state)
-  opened = press(edit session, edit state, "\r")
-  opened.check_policy(state)
-  charted = press(edit session, edit state, "\r")
-  :chart(shown) = state.screen else panic("there's a claim and a rival")
-  charted.check_chart(shown)
+fn Program.check_from_ranking(edit self, keys: Str) {
+  @press_and_check(keys)
+  @check_ranking()
+  @press_and_check("\r")
+  @check_policy()
+  @press_and_check("\r")
+  @check_chart()
 }
 
 test "80 by 24 is room enough" (seed: u64) {
@@ -144,10 +136,10 @@ fn amount_in(value: Value) -> Money? {
   }
 }
 
-fn Screen.check_terms(self, state: App) {
-  :terms(shown) = state.screen else panic("there's a rival")
-  at = state.listing.rows[state.selected].policy
-  var values = [state.loaded, state.listing.catalog].flat_map(
+fn Program.check_terms(self) {
+  :terms(shown) = @state.screen else panic("there's a rival")
+  at = @state.listing.rows[@state.selected].policy
+  var values = [@state.loaded, @state.listing.catalog].flat_map(
     source => Term.all.map(row => row.value_in(source.policies[at]))
   )
   for needed in shown.outlook.needs {
@@ -157,9 +149,9 @@ fn Screen.check_terms(self, state: App) {
   expect_amounts(@text, values.filter_map(value => amount_in(value)))
   expect Term.all.all(row => @text.contains(row.title))
 
-  placed = shown.outlook.placings[state.listing.year_index]
+  placed = shown.outlook.placings[@state.listing.year_index]
   expect_amounts(@text, [placed.total, placed.gap])
-  expect state.is_typing() or @text.contains("more years left out")
+  expect @state.is_typing() or @text.contains("more years left out")
 }
 
 test "80 by 24 is room enough for a trial of every term, under a filter and a warning" (seed: u64) {
@@ -167,34 +159,34 @@ test "80 by 24 is room enough for a trial of every term, under a filter and a wa
   var rng = random.new(seed), source = random_catalog(edit rng)
   source.years[0].claims[2].coverage = "mold"
   source.years = List.filled(20, source.years[0])
-  var state = App.new(source), session = ui.Session.new((80, 24))
-  state.choose_year(rng.below(20))
-  _ = press(edit session, edit state, "f \rw")
+  var program = after("", source)
+  program.state.choose_year(rng.below(20))
+  program.press_and_check("f \rw")
 
   digits = [4 + rng.below(11), 14][rng.below(2)]
   for row in Term.all {
     typed = if row is :customer_percent { "12.34" } else { random_amount(edit rng, digits).text() }
-    refused = press(edit session, edit state, "\r{typed}x\r")
-    refused.check_terms(state)
-    expect refused.text.contains("but has to be")
-    tried = press(edit session, edit state, "\x7f\r\x1b[B")
-    tried.check_terms(state)
+    program.press_and_check("\r{typed}x\r")
+    program.check_terms()
+    expect program.text.contains("but has to be")
+    program.press_and_check("{backspace}\r{down}")
+    program.check_terms()
   }
 
-  expect not state.on_trial.is_empty()
-  check_from_ranking(edit session, edit state, "\x1b")
+  expect not program.state.on_trial.is_empty()
+  program.check_from_ranking(escape)
 }
 
 test "the terms and the causes never push the selected claim out of view" (seed: u64) {
   set_time_limit(120s)
   var rng = random.new(seed)
-  var state = App.new(random_catalog(edit rng)), session = ui.Session.new((80, 24))
-  if each(false, true) { state.try_value(:customer_percent(12.34)) }
-  session.send_keys("f \r\r")
+  var program = after("", random_catalog(edit rng))
+  if each(false, true) { program.state.try_value(:customer_percent(12.34)) }
+  program.press("f \r\r")
   for columns in [40, 41 + rng.below(60)] {
     for rows in 18..30 {
-      session.resize((columns, rows))
-      expect not ui.highlighted_text(render(edit session, edit state)).is_blank()
+      program.resize((columns, rows))
+      expect not program.selection.is_blank()
     }
   }
 }
@@ -208,13 +200,13 @@ test "the two columns of causes never have the same heading" {
     covers: ["fire"],
   })
 
-  var state = App.new(one_year(policies, []))
-  var session = ui.Session.new((80, 24))
+  var program = after("", one_year(policies, []))
+  program.press_and_check("\r")
 
-  lines = press(edit session, edit state, "\r").text.lines().map(line => "{line}")
+  lines = program.text.lines().map(line => "{line}")
   first_cause = lines.find_where(line => line.contains("Premium")) else panic("there's a premium")
   headings = lines[first_cause - 1].replace("\u{200b}", "").words().map(word => "{word}")
-  expect headings[1] != headings[2]
+  expect headings[0] != headings[1]
 }
 
 // Files in which `gap` comes between the words of every name. A policy's coverage can't have a
@@ -255,14 +247,13 @@ test "whatever parts the words of a name, every screen is as it is with one spac
   var rng = random.new(seed)
   gap = random_gap(edit rng, flat_spaces + line_breaks)
   flat_gap = random_gap(edit rng, flat_spaces)
-  var odd = driver.after("", spaced_catalog(gap, flat_gap))
-  var plain = driver.after("", spaced_catalog(" ", " "))
+  var odd = after("", spaced_catalog(gap, flat_gap))
+  var plain = after("", spaced_catalog(" ", " "))
 
   // Both pickers, a policy, its chart, what it takes, and a trial that takes it off the list.
-  for keys in ["", "y", "\x1bf ", "\r\r", "\r", "\x1bw", "\x1bt", "\x1b"] {
+  for keys in ["", "y", "{escape}f ", "\r\r", "\r", "{escape}w", "{escape}t", escape] {
     odd.press(keys)
     plain.press(keys)
-    expect render(edit odd.session, edit odd.state).text()
-      == render(edit plain.session, edit plain.state).text()
+    expect odd.drawn() == plain.drawn()
   }
 }

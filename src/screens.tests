@@ -1,44 +1,12 @@
 // Presses random keys over random files, and after each one compares the screen with what the plain
 // model says that it has to show.
 import random { Rng }
-import extra/term_ui as ui
-import ./app { App }
 import ./catalog { Catalog }
+import ./driver { Program, after, down, escape, home, left, right, up }
 import ./model { Ledger, Loss, Peril, Plan, Window, cash }
-import ./view
 
-const up = "\x1b[A"
-const down = "\x1b[B"
-const right = "\x1b[C"
-const left = "\x1b[D"
-const home = "\x1b[H"
-const escape = "\x1b"
-
-// The program, on a screen that's large enough for any amount.
-type Program { state: App, session: ui.Session }
-
-// `text` and `selection` have no borders, scroll bars or padding.
-data Screen { cells: List<List<Char>>, text: Text, selection: Text }
-
-fn squeezed(text: Str) -> Text {
-  var bare = "{text}"
-  for border in "│┃─╭╮╰╯┌┐└┘├┤".chars { bare = bare.replace("{border}", " ") }
-  bare.lines().map(line => line.words().list().join(" ")).join("\n")
-}
-
-fn Program.press(edit self, keys: Str) -> Screen {
-  @session.send_keys(keys, uses_alt: false)
-  frame =
-    @session.render((edit provider) => with ui.View = edit provider { view.show(edit @state) })
-  Screen {
-    cells: frame.text().lines().map(line => line.char_list()),
-    text: squeezed(frame.text()),
-    selection: squeezed(ui.highlighted_text(frame)),
-  }
-}
-
-// Expects these whole lines, one under another. An empty one stands for a rule or a blank row.
-fn Screen.expect_lines(self, lines: [Text]) {
+// Expects these whole lines, one under another. Unlike `shows`, a failure prints the screen.
+fn Program.expect_lines(self, lines: [Text]) {
   expect "\n{@text}\n".contains("\n{lines.join("\n")}\n")
 }
 
@@ -113,7 +81,7 @@ fn Visit.unknown_perils(self, has_every_year: Bool) -> List<Text> {
 }
 
 // Only the ranking names any unneeded coverages.
-fn Visit.check_heading(self, screen: Screen, unneeded: [Peril] = []) {
+fn Visit.check_heading(self, program: Program, unneeded: [Peril] = []) {
   lost = cash(@losses().sum(loss => loss.cents))
   var lines: List<Text> = [
     match @losses().size {
@@ -128,34 +96,34 @@ fn Visit.check_heading(self, screen: Screen, unneeded: [Peril] = []) {
     lines.insert(0, "Trying other terms for: {tried.join(", ")}")
   }
 
-  expect screen.text.lines()[0] == lines[0]
+  expect program.text.lines()[0] == lines[0]
 
   if not @ticked.is_empty() {
     lines.push("Must cover: {@ticked.map(peril => peril.name).join(", ")}")
   }
 
-  unknown = @unknown_perils(has_every_year: screen.text.contains("vs. best rival"))
+  unknown = @unknown_perils(has_every_year: program.text.contains("vs. best rival"))
   if unknown.is_empty() {
-    expect not screen.text.contains("No loaded policy")
+    expect not program.text.contains("No loaded policy")
   } else {
     lines.push("No loaded policy covers: {unknown.join(", ")}")
   }
 
   if unneeded.is_empty() {
-    expect not screen.text.contains("No sample claim")
+    expect not program.text.contains("No sample claim")
   } else {
     lines.push("No sample claim needs: {unneeded.map(peril => peril.name).join(", ")}")
   }
 
-  screen.expect_lines(lines)
+  program.expect_lines(lines)
 }
 
-fn Visit.check_ranking(self, screen: Screen) {
-  @check_heading(screen, model.unneeded(@in_file(), @years))
+fn Visit.check_ranking(self, program: Program) {
+  @check_heading(program, model.unneeded(@in_file(), @years))
   listed = @listed()
   title = "{listed.size} of {@plans.size} policies"
   if listed.is_empty() {
-    return screen.expect_lines([
+    return program.expect_lines([
       title,
       "No policy covers all of those. Press f to change the filter.",
     ])
@@ -172,9 +140,9 @@ fn Visit.check_ranking(self, screen: Screen) {
   }
 
   headings: List<Text> = [title, "Rank Policy Insurer Premium On claims Yearly cost vs. best"]
-  screen.expect_lines(headings + rows + [""])
-  expect screen.selection == rows[@row]
-  screen.expect_lines(["{listed[@row].name} covers {listed[@row].covers_text()}"])
+  program.expect_lines(headings + rows + [""])
+  expect program.selection == rows[@row]
+  program.expect_lines(["{listed[@row].name} covers {listed[@row].covers_text()}"])
 }
 
 fn causes(plan: Plan, losses: [Loss]) -> List<(Text, Int)> {
@@ -189,8 +157,8 @@ fn causes(plan: Plan, losses: [Loss]) -> List<(Text, Int)> {
   ]
 }
 
-fn Visit.check_policy(self, screen: Screen) {
-  @check_heading(screen)
+fn Visit.check_policy(self, program: Program) {
+  @check_heading(program)
   listed = @listed()
   costs = listed.map(plan => plan.cost(@losses()))
   opened = @plans[@open_at()]
@@ -204,7 +172,7 @@ fn Visit.check_policy(self, screen: Screen) {
     verdict = "Rank {rank_of(costs[@row], costs)} of {listed.size}: {versus(listed, @row, costs)}"
   }
 
-  screen.expect_lines([opened.name, verdict, "Covers {opened.covers_text()}"])
+  program.expect_lines([opened.name, verdict, "Covers {opened.covers_text()}"])
 
   columns = compared.map(plan => causes(plan, @losses()))
   var lines: List<Text> = [compared.map(plan => plan.name).join(" ")]
@@ -218,14 +186,14 @@ fn Visit.check_policy(self, screen: Screen) {
     lines.push("{title} {cells.join(" ")}")
   }
 
-  screen.expect_lines(lines + [""])
-  @check_claims(opened, screen)
+  program.expect_lines(lines + [""])
+  @check_claims(opened, program)
 }
 
-fn Visit.check_claims(self, plan: Plan, screen: Screen) {
+fn Visit.check_claims(self, plan: Plan, program: Program) {
   losses = @losses()
   if losses.is_empty() {
-    return screen.expect_lines(["This year has no claims, so only the premium counts."])
+    return program.expect_lines(["This year has no claims, so only the premium counts."])
   }
 
   ledgers = List.filled_by(losses.size + 1, count => plan.ledger(losses[..count]))
@@ -235,20 +203,20 @@ fn Visit.check_claims(self, plan: Plan, screen: Screen) {
     rows.push("L{at} {loss.peril.name} {cash(loss.cents)} {cash(paid)} {cash(loss.cents - paid)}")
   }
 
-  screen.expect_lines(rows + [""])
-  expect screen.selection == rows[@loss + 1]
-  screen.expect_lines([
+  program.expect_lines(rows + [""])
+  expect program.selection == rows[@loss + 1]
+  program.expect_lines([
     customer_pays(ledgers[@loss], ledgers[@loss + 1]),
     left_over(plan, ledgers[@loss + 1]),
   ])
 }
 
-fn customer_pays(before: Ledger, after: Ledger) -> Text {
+fn customer_pays(before: Ledger, now: Ledger) -> Text {
   parts: List<Text> = [
-    "{cash(after.uncovered - before.uncovered)} not covered",
-    "{cash(after.deductibles() - before.deductibles())} deductible",
-    "{cash(after.share - before.share)} share",
-    "{cash(after.over_limit() - before.over_limit())} over the limit",
+    "{cash(now.uncovered - before.uncovered)} not covered",
+    "{cash(now.deductibles() - before.deductibles())} deductible",
+    "{cash(now.share - before.share)} share",
+    "{cash(now.over_limit() - before.over_limit())} over the limit",
   ]
 
   paid = parts.filter(part => not part.starts_with("0.00"))
@@ -274,8 +242,8 @@ const term_titles: [Str] = [
   "Yearly limit",
 ]
 
-fn Visit.check_terms(self, selected: Int, screen: Screen) {
-  @check_heading(screen)
+fn Visit.check_terms(self, selected: Int, program: Program) {
+  @check_heading(program)
   listed = @listed()
   plan = listed[@row]
   rows = List.filled_by(6, row => {
@@ -295,8 +263,8 @@ fn Visit.check_terms(self, selected: Int, screen: Screen) {
   }
 
   headings: List<Text> = ["What it takes for {plan.name} to win", "Term Value To win"]
-  screen.expect_lines(headings + rows + years + [""])
-  expect screen.selection == rows[selected]
+  program.expect_lines(headings + rows + years + [""])
+  expect program.selection == rows[selected]
 }
 
 // What each listed policy costs at each of the window's sizes.
@@ -334,26 +302,26 @@ fn Visit.stretches(self, window: Window) -> List<Stretch> {
   found
 }
 
-fn Visit.check_chart(self, window: Window, screen: Screen) {
-  @check_heading(screen)
+fn Visit.check_chart(self, window: Window, program: Program) {
+  @check_heading(program)
   listed = @listed()
   across = @costs_across(window)
   gaps = across.map(costs => costs[@row] - costs[rival_of(@row, costs)])
   varied = @losses()[@loss]
   sample = "{varied.peril.name}, {cash(varied.cents)} in the sample"
   ranked = listed.map(plan => plan.cost(@losses()))
-  screen.expect_lines([
+  program.expect_lines([
     "When {listed[@row].name} wins",
     summary(window, gaps, ranked[@row] - ranked[rival_of(@row, ranked)]),
     "Steps of {cash(window.step)} in L{@loss} ({sample})",
   ])
 
   cursor = (window.cursor - window.start) / window.step
-  screen.expect_bars(gaps, cursor)
+  program.expect_bars(gaps, cursor)
   here = across[cursor]
   outcome = "costs {cash(here[@row])}, rank {rank_of(here[@row], here)}"
-  screen.expect_lines(["At {cash(window.cursor)}: {outcome}, {versus(listed, @row, here)}"])
-  screen.expect_stretches(@stretches(window), window.cursor)
+  program.expect_lines(["At {cash(window.cursor)}: {outcome}, {versus(listed, @row, here)}"])
+  program.expect_stretches(@stretches(window), window.cursor)
 }
 
 // A chart never makes a policy out to be worse than the ranking has found it.
@@ -372,23 +340,24 @@ fn summary(window: Window, gaps: [Int], ranked_gap: Int) -> Text {
 }
 
 // Expects a bar above the line at each win, one below it at each loss, and no others.
-fn Screen.expect_bars(self, gaps: [Int], cursor: Int) {
+fn Program.expect_bars(self, gaps: [Int], cursor: Int) {
+  cells = @drawn().lines().map(line => line.char_list())
   zero = @text.lines().find_where(line => line.words().first() == "tie")
     else panic("there's no line for ties")
-  first = @cells[zero].find_where(cell => cell is '─' | '=') else panic("the line is empty")
-  width = @cells[zero].count(cell => cell is '─' | '=') / gaps.size
-  marks = @cells.first_where(line => line.has('▲')) else panic("there's no cursor")
+  first = cells[zero].find_where(cell => cell is '─' | '=') else panic("the line is empty")
+  width = cells[zero].count(cell => cell is '─' | '=') / gaps.size
+  marks = cells.first_where(line => line.has('▲')) else panic("there's no cursor")
   expect marks.find('▲') == first + cursor * width
   for at, gap in gaps {
     column = first + at * width
-    expect (@cells[zero - 1][column] is '█' | '▄') == (gap < 0)
-    expect (@cells[zero][column] == '=') == (gap == 0)
-    expect (@cells[zero + 1][column] is '█' | '▀') == (gap > 0)
+    expect (cells[zero - 1][column] is '█' | '▄') == (gap < 0)
+    expect (cells[zero][column] == '=') == (gap == 0)
+    expect (cells[zero + 1][column] is '█' | '▀') == (gap > 0)
   }
 }
 
 // The table has room for five, and may have scrolled.
-fn Screen.expect_stretches(self, stretches: [Stretch], cursor: Int) {
+fn Program.expect_stretches(self, stretches: [Stretch], cursor: Int) {
   lines = stretches.map(stretch => stretch.line())
   expect @selection == lines[stretches.count(stretch => stretch.to < cursor)]
 
@@ -476,10 +445,10 @@ fn Visit.change_chart(edit self, edit rng: Rng, edit window: Window) -> Text {
   presses = if [up, down, "c"].has(key) { 1 } else { pick(edit rng, [1, 1, 3, 30]) }
   for _ in 0..presses {
     match key {
-      screens.left => window.move_by(-1)
-      screens.right => window.move_by(1)
-      screens.up => @jump(edit window, -1)
-      screens.down => @jump(edit window, 1)
+      driver.left => window.move_by(-1)
+      driver.right => window.move_by(1)
+      driver.up => @jump(edit window, -1)
+      driver.down => @jump(edit window, 1)
       "+" => window.zoom_in()
       "-" => window.zoom_out()
       else => {
@@ -534,10 +503,11 @@ fn Visit.switch_peril(edit self) -> Text {
   "t"
 }
 
-// Returns the screen that it goes back to. The trials that it leaves are checked on the others too.
-fn browse_terms(edit rng: Rng, edit visit: Visit, edit program: Program) -> Screen {
+// It ends on the screen that it came from. The trials that it leaves are checked on the others too.
+fn browse_terms(edit rng: Rng, edit visit: Visit, edit program: Program) {
   var selected = 0
-  visit.check_terms(selected, program.press("w"))
+  program.press("w")
+  visit.check_terms(selected, program)
   for _ in 0..5 {
     keys = match rng.below(8) {
       0 => visit.pick_year(edit rng)
@@ -548,9 +518,9 @@ fn browse_terms(edit rng: Rng, edit visit: Visit, edit program: Program) -> Scre
       }
     }
 
-    screen = program.press(keys)
-    if not visit.has_rival() { return screen }
-    visit.check_terms(selected, screen)
+    program.press(keys)
+    if not visit.has_rival() { return }
+    visit.check_terms(selected, program)
   }
 
   program.press(escape)
@@ -564,26 +534,30 @@ fn browse_ranking(edit rng: Rng, edit visit: Visit, edit program: Program) {
       else => move_in_list(edit rng, edit visit.row, visit.listed().size)
     }
 
-    visit.check_ranking(program.press(keys))
+    program.press(keys)
+    visit.check_ranking(program)
   }
 
   if visit.has_trials and rng.below(4) == 0 {
     keys = visit.undo()
-    visit.check_ranking(program.press(keys))
+    program.press(keys)
+    visit.check_ranking(program)
   }
 
   if visit.has_trials and visit.listed().size >= 2 and rng.below(2) == 0 {
-    screen = browse_terms(edit rng, edit visit, edit program)
+    browse_terms(edit rng, edit visit, edit program)
     visit.unlisted = none
-    visit.check_ranking(screen)
+    visit.check_ranking(program)
   }
 
-  if visit.listed().is_empty() { return visit.check_ranking(program.press("\r")) }
+  program.press("\r")
+  if visit.listed().is_empty() { return visit.check_ranking(program) }
 
-  visit.check_policy(program.press("\r"))
+  visit.check_policy(program)
   browse_policy(edit rng, edit visit, edit program)
   visit.unlisted = none
-  visit.check_ranking(program.press(escape))
+  program.press(escape)
+  visit.check_ranking(program)
 }
 
 fn browse_policy(edit rng: Rng, edit visit: Visit, edit program: Program) {
@@ -593,28 +567,30 @@ fn browse_policy(edit rng: Rng, edit visit: Visit, edit program: Program) {
       else => move_in_list(edit rng, edit visit.loss, visit.losses().size)
     }
 
-    visit.check_policy(program.press(keys))
+    program.press(keys)
+    visit.check_policy(program)
   }
 
   if visit.has_switches { browse_switches(edit rng, edit visit, edit program) }
 
   if visit.has_trials and visit.has_rival() and rng.below(4) == 0 {
-    screen = browse_terms(edit rng, edit visit, edit program)
-    visit.check_policy(screen)
+    browse_terms(edit rng, edit visit, edit program)
+    visit.check_policy(program)
   }
 
-  if not visit.has_rival() or visit.losses().is_empty() {
-    return visit.check_policy(program.press("\r"))
-  }
+  program.press("\r")
+  if not visit.has_rival() or visit.losses().is_empty() { return visit.check_policy(program) }
 
   var window = visit.first_window()
-  visit.check_chart(window, program.press("\r"))
+  visit.check_chart(window, program)
   for _ in 0..5 {
     keys = visit.change_chart(edit rng, edit window)
-    visit.check_chart(window, program.press(keys))
+    program.press(keys)
+    visit.check_chart(window, program)
   }
 
-  visit.check_policy(program.press(escape))
+  program.press(escape)
+  visit.check_policy(program)
 }
 
 fn browse_switches(edit rng: Rng, edit visit: Visit, edit program: Program) {
@@ -626,19 +602,21 @@ fn browse_switches(edit rng: Rng, edit visit: Visit, edit program: Program) {
       else => if visit.losses().is_empty() { "t" } else { visit.switch_peril() }
     }
 
-    visit.check_policy(program.press(keys))
+    program.press(keys)
+    visit.check_policy(program)
   }
 }
 
+// The screen is large enough for any amount.
 fn Visit.start(self) -> Program {
   source = Catalog.read(model.policies_csv(@plans), model.claims_csv(@years))
-  Program { state: App.new(source), session: ui.Session.new((140, 32)) }
+  after("", source, size: (140, 32))
 }
 
 fn browse(seed: u64, has_trials: Bool = false, has_switches: Bool = false) {
   var rng = random.new(seed), visit = Visit { ..random_visit(edit rng), has_trials, has_switches }
   var program = visit.start()
-  visit.check_ranking(program.press(""))
+  visit.check_ranking(program)
   for _ in 0..3 { browse_ranking(edit rng, edit visit, edit program) }
 }
 
@@ -662,7 +640,7 @@ test "with few claims, the unneeded coverages are in the model's order" (seed: u
   var rng = random.new(seed), visit = random_visit(edit rng)
   visit.years.remove_range(0, 1 + rng.below(2))
   var program = visit.start()
-  visit.check_ranking(program.press(""))
+  visit.check_ranking(program)
 }
 
 // Nor do they often have a loss that no plan covers.
@@ -675,8 +653,8 @@ test "with few coverages, each screen warns of all the years that it shows" (see
   }))
 
   var program = visit.start()
-  back = browse_terms(edit rng, edit visit, edit program)
-  visit.check_ranking(back)
+  browse_terms(edit rng, edit visit, edit program)
+  visit.check_ranking(program)
 }
 
 // Few seeds make a table that's too long to fit.
@@ -698,18 +676,21 @@ test "a long table of ranges scrolls to every one of them" {
   visit = Visit { plans, years: [[Loss { peril: :fire, cents: 1500_00 }]] }
   var program = visit.start(), window = visit.first_window()
   expect visit.stretches(window).size == 9
-  visit.check_chart(window, program.press("\r\r"))
+  program.press("\r\r")
+  visit.check_chart(window, program)
   for (key, by) in [(down, 1), (up, -1), (down, 1)] {
     for _ in 0..9 {
       visit.jump(edit window, by)
-      visit.check_chart(window, program.press(key))
+      program.press(key)
+      visit.check_chart(window, program)
     }
   }
 
   // The table gets shorter while it's scrolled to its end.
   for _ in 0..6 {
     window.zoom_out()
-    visit.check_chart(window, program.press("-"))
+    program.press("-")
+    visit.check_chart(window, program)
   }
 }
 
@@ -735,7 +716,8 @@ test "a chart's summary agrees with the ranking, wherever the claim falls betwee
   loss = Loss { peril: :fire, cents: each(0..=10) * 200_00 }
   visit = Visit { plans, years: [[loss]], row: each(0..3) }
   var program = visit.start(), window = visit.first_window()
-  visit.check_chart(window, program.press("{down.repeat(visit.row)}\r\r"))
+  program.press("{down.repeat(visit.row)}\r\r")
+  visit.check_chart(window, program)
 
   // Steps of 2,000 pass over the claim.
   var keys = ""
@@ -745,5 +727,6 @@ test "a chart's summary agrees with the ranking, wherever the claim falls betwee
   }
 
   expect window.step == 2000_00
-  visit.check_chart(window, program.press(keys))
+  program.press(keys)
+  visit.check_chart(window, program)
 }

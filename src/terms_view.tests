@@ -1,5 +1,5 @@
 // The screen of what it takes to win, and trials, at 80 by 24.
-import ./driver { after, down, end, escape, home, up }
+import ./driver { after, backspace, down, end, escape, home, up }
 import ./samples { catalog_of, claim_rows }
 
 test "a loser sees what to change, in whichever year is picked" {
@@ -63,14 +63,14 @@ test "w opens nothing without another listed policy" {
   )
 
   source = catalog_of(rows)
-  expect after("{keys}w", source).text == after(keys, source).text
+  expect after("{keys}w", source).drawn() == after(keys, source).drawn()
 }
 
 test "w is in the hints, and Escape goes back to where it was pressed" {
   keys = each("{down}", "{down}\r{down}")
   (before, back) = (after(keys), after("{keys}w{down}{down}{escape}"))
   expect before.text.contains("w to win")
-  expect (back.text, back.selection) == (before.text, before.selection)
+  expect (back.drawn(), back.selection) == (before.drawn(), before.selection)
 }
 
 test "the selected term stays through a change of year" {
@@ -117,10 +117,10 @@ test "the walk through two trials in README.md" {
   expect program.shows("Typical year 631.14 1 -0.01")
 
   program.press("u")
-  expect program.text == after("{down.repeat(7)}w").text
+  expect program.drawn() == after("{down.repeat(7)}w").drawn()
   program.press(escape)
   expect program.selection == "8 Essential Burrow 264.00 764.73 1,028.73 +397.58"
-  expect program.text == after(down.repeat(7)).text
+  expect program.drawn() == after(down.repeat(7)).drawn()
 }
 
 test "a rival's trial counts everywhere, adds up with others and outlasts a filter" {
@@ -153,7 +153,7 @@ test "a refused value changes nothing, and the field stays open with the reason"
   expect program.shows("{Term.all[row].title} to try: {typed}".trim())
   expect program.text.contains(reason) and not program.session.has_quit()
   program.press(escape)
-  expect program.text == after("w").text and program.shows("Typical year 631.15 1 -200.60")
+  expect program.drawn() == after("w").drawn() and program.shows("Typical year 631.15 1 -200.60")
 
   program.press("\r")
   expect program.shows("{Term.all[row].title} to try:") and not program.text.contains(reason)
@@ -169,13 +169,14 @@ test "a field takes every letter, stays on its term, and can be mended with Back
   var program = after("{try_essential}\r\t{down}5uyqw\r")
   expect program.shows("Yearly deductible to try: 5uyqw") and program.top() == essential_line
   expect program.shows("enter try it escape cancel")
-  program.press("{"\x7f".repeat(4)}0\r")
+  program.press("{backspace.repeat(4)}0\r")
   expect program.selection.starts_with("Yearly deductible 50.00 (loaded 500.00)")
 }
 
 test "the loaded value ends a trial, however it's written" {
-  expect after("{try_essential}\r{each("500", " 500.0")}\r").text == after("{down.repeat(7)}w").text
-  expect after("w{down}\r5\r\r{each("", "0")}\r").text == after("w").text
+  expect after("{try_essential}\r{each("500", " 500.0")}\r").drawn()
+    == after("{down.repeat(7)}w").drawn()
+  expect after("w{down}\r5\r\r{each("", "0")}\r").drawn() == after("w").drawn()
 }
 
 test "u ends all trials on any screen but a chart, and is in the hints there" {
@@ -184,7 +185,7 @@ test "u ends all trials on any screen but a chart, and is in the hints there" {
   expect program.top() == "{essential_line}, Everyday (Northpaw)"
   expect program.text.contains("u undo trials q quit")
   program.press("u")
-  expect program.text == after("{down.repeat(7)}y{end}\r{keys}").text
+  expect program.drawn() == after("{down.repeat(7)}y{end}\r{keys}").drawn()
 
   charted = after("{try_essential}{escape}\r\ru")
   expect charted.top() == essential_line and not charted.text.contains("undo")
@@ -201,9 +202,7 @@ test "a loaded value that doesn't fit beside the tried one goes under it" {
 
 test "no click takes the typing away from an open field" {
   var program = after("w\r")
-  program.session.send_event(
-    each(program.session.active_events().filter(event => event is :mouse(_)))
-  )
+  program.send(each(program.session.active_events().filter(event => event is :mouse(_))))
   program.press("q")
   expect program.shows("Premium to try: q") and not program.session.has_quit()
 }

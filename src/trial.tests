@@ -27,7 +27,7 @@ test "the walk through a gained coverage in README.md" {
   expect program.shows("Upset stomach illness 310.25 210.25 100.00")
 
   program.press(each("t", "u"))
-  expect program.text == after("{down}\r{down}").text
+  expect program.drawn() == after("{down}\r{down}").drawn()
 }
 
 test "a gained coverage counts on every screen, and in every year" {
@@ -77,13 +77,13 @@ test "a gained coverage is under the policy's terms, and adds up with a tried on
 
 test "t does nothing in a year without claims, and isn't in the hints" {
   keys = "y{end}\r{home}{down.repeat(each(0..9))}\r"
-  expect after("{keys}t").text == after(keys).text
+  expect after("{keys}t").drawn() == after(keys).drawn()
   expect after(keys).shows("w to win y year escape back q quit")
 }
 
 test "t does nothing on the other screens, or in a picker" {
   keys = each("", "w", "\r\r", "\ry")
-  expect after("{keys}t").text == after(keys).text
+  expect after("{keys}t").drawn() == after(keys).drawn()
 }
 
 test "the warnings go by the files alone" {
@@ -128,10 +128,10 @@ test "a policy that loses a ticked coverage stays open, with no rank, until it h
     """)
   expect program.selection == "Checkup wellness 140.00 0.00 140.00"
   expect program.shows("t add cover y year escape back u undo trials q quit")
-  expect after("{open_complete}t{each("w", "\r", "y{end}\ry{home}\r")}").text == program.text
+  expect after("{open_complete}t{each("w", "\r", "y{end}\ry{home}\r")}").drawn() == program.drawn()
 
   program.press(each("t", "u"))
-  expect program.text == after(open_complete).text
+  expect program.drawn() == after(open_complete).drawn()
 }
 
 test "the filter goes by the tried coverages" {
@@ -149,7 +149,7 @@ test "u never swaps the open policy for another, if it was listed by a trial" {
   expect program.text.contains("Accident Only (Burrow)") and program.shows("Yearly cost 831.75")
   expect not program.is_trying()
 
-  expect after("{listed}{each("", "w")}u").text == after(must_cover_wellness).text
+  expect after("{listed}{each("", "w")}u").drawn() == after(must_cover_wellness).drawn()
 }
 
 fn fire_or_flood() -> Catalog { catalog_of("A,,1,fire,,,,,\nB,,2,flood,,,,,", "Y,,fire,5") }
@@ -159,7 +159,7 @@ test "what it takes to win closes if u takes away the last rival" {
   var program = after("{down}\rt{escape}f \r{home}{from}w", fire_or_flood())
   expect program.text.contains("What it takes for A to win")
   program.press("u")
-  expect program.text == after("f \r{from}", fire_or_flood()).text
+  expect program.drawn() == after("f \r{from}", fire_or_flood()).drawn()
 }
 
 test "the only listed policy can lose the ticked coverage, which can then be unticked" {
@@ -201,8 +201,7 @@ test "so is the selected one, if it's on trial, and the file's order comes back 
   program.select(selected)
   expect program.top() == "Trying other terms for: {names}"
 
-  program.session.resize((120, 24))
-  program.press("")
+  program.resize((120, 24))
   expect program.top()
     == "Trying other terms for: Per Visit (Fetchwell), Per Visit Plus (Fetchwell), Everyday (Northpaw)"
 }

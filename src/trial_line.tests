@@ -1,9 +1,7 @@
 // The line at the top, when the names of the policies on trial are many or long.
 import random { Rng }
-import extra/term_ui as ui
 import extra/tui
-import ./app { App }
-import ./driver { Program }
+import ./driver { Program, after, escape }
 import ./policy { Policy }
 import ./samples { fire, one_year }
 
@@ -19,13 +17,14 @@ fn random_name(edit rng: Rng, at: Int) -> Text {
 // Every policy is listed, in the file's order. Those at `tried` are on trial.
 fn with_trials(names: [Text], tried: [Int], columns: Size) -> Program {
   policies = names.map(name => Policy { name, covers: ["fire"] })
-  var state = App.new(one_year(policies, [fire(5)]))
+  var program = after("", one_year(policies, [fire(5)]), size: (columns, 24))
   for at in tried {
-    state.selected = at
-    state.try_value(:yearly_limit(9))
+    program.state.selected = at
+    program.state.try_value(:yearly_limit(9))
   }
 
-  Program { state, session: ui.Session.new((columns, 24)) }
+  program.draw()
+  program
 }
 
 // Tries each ending, from the one with the most names. The line starts with a space.
@@ -57,7 +56,7 @@ test "every policy on trial is named or counted, and the open one is named" (see
   program.state.selected = open
 
   // These lead to the ranking, the policy, what it takes, and the chart.
-  for keys in ["", "\r", "w", "\x1b\r"] {
+  for keys in ["", "\r", "w", "{escape}\r"] {
     program.press(keys)
     line = program.top()
     named = tried.filter(at => line.contains(first_word(at)))
@@ -69,8 +68,7 @@ test "every policy on trial is named or counted, and the open one is named" (see
 
 test "a very narrow line keeps the start of the open policy's name" {
   (columns, ending) = each((40, "Bet… and 1 more"), (36, "Bet… and 1…"))
-  var program = with_trials(["Alpha plan", "Beta plan"], [0, 1], columns)
-  program.press("")
+  program = with_trials(["Alpha plan", "Beta plan"], [0, 1], columns)
   expect program.top() == "Trying other terms for: {ending}"
 }
 
