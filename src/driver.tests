@@ -1,6 +1,6 @@
 // Runs the view with no terminal, and reads back what it drew. Every test of a screen uses this.
 import extra/term_ui as ui
-import extra/tui { Event, Frame }
+import extra/tui { Color, Event, Frame }
 import ./app { App }
 import ./catalog { Catalog }
 import ./samples
@@ -76,3 +76,10 @@ pub fn Program.drawn(self) -> Text { @frame.text() }
 pub fn Program.shows(self, lines: Str) -> Bool { "\n{@text}\n".contains("\n{lines}\n") }
 
 pub fn Program.top(self) -> Str { @text.cut('\n').0 }
+
+// Returns the words of this color on each line that has any. It leaves out a chart's bars.
+pub fn Program.words_in(self, color: Color) -> List<Text> {
+  lines = @frame.runs()
+    .map(runs => runs.filter(run => run.style.color == color).map(run => run.text).join(" "))
+  lines.map(line => squeezed(line)).filter(line => line.bytes.any(byte => byte.is_digit()))
+}

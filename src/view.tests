@@ -1,40 +1,10 @@
-// A Session runs the view with no terminal.
-import extra/tui { Color, Frame }
 import ./catalog { Catalog }
+import ./driver { Program, after, down, end, escape, left, right }
 import ./samples { catalog_of }
 
-const down = "\x1b[B"
-const left = "\x1b[D"
-const right = "\x1b[C"
-const end = "\x1b[F"
-const escape = "\x1b"
-
-fn render(edit session: ui.Session, edit state: App) -> Frame {
-  session.render((edit provider) => with ui.View = edit provider { show(edit state) })
-}
-
-fn frame_after(take source: Catalog, keys: Str) -> Frame {
-  var state = App.new(source), session = ui.Session.new((80, 24))
-  session.send_keys(keys, uses_alt: false)
-  render(edit session, edit state)
-}
-
-// Drops the borders and the padding, so that a test doesn't depend on the widths of columns.
-fn squeezed(text: Str) -> Text {
-  text.lines().map(line => line.replace("│", " ").words().list().join(" ")).join("\n")
-}
-
-fn screen_of(take source: Catalog, keys: Str) -> Text { squeezed(frame_after(source, keys).text()) }
-
-fn screen_after(keys: Str) -> Text { screen_of(samples.pet_insurance(), keys) }
-
-fn selection_after(keys: Str) -> Text {
-  squeezed(ui.highlighted_text(frame_after(samples.pet_insurance(), keys)))
-}
-
 test "the policies are ranked by their cost in the first year" {
-  expect screen_after("").contains("Typical year: 4 claims, 1,055.75 in losses")
-  expect screen_after("").contains("""
+  expect after("").text.contains("Typical year: 4 claims, 1,055.75 in losses")
+  expect after("").text.contains("""
     Rank Policy Insurer Premium On claims Yearly cost vs. best
     1 Everyday Northpaw 420.00 211.15 631.15 cheapest
     2 Accident Only Burrow 96.00 735.75 831.75 +200.60
@@ -49,57 +19,50 @@ test "the policies are ranked by their cost in the first year" {
 }
 
 test "the selected policy's terms are shown" {
-  expect selection_after(down).starts_with("2 Accident Only")
-  expect screen_after(down).contains("""
+  expect after(down).selection.starts_with("2 Accident Only")
+  expect after(down).text.contains("""
     Accident Only (Burrow) covers accident
     Deductible: 100.00 a claim · Customer's share: 0% · Limit: 2,500.00 a claim
     """)
 }
 
 test "another year ranks the policies again, and the selection follows its policy" {
-  expect screen_after("y{down}\r").contains("One big accident: 2 claims, 5,060.00 in losses")
-  expect screen_after("y{down}\r").contains("1 Premier Tailwind 960.00 0.00 960.00 cheapest")
-  expect selection_after("y{down}\r") == "8 Everyday Northpaw 420.00 3,060.00 3,480.00 +2,520.00"
+  expect after("y{down}\r").text.contains("One big accident: 2 claims, 5,060.00 in losses")
+  expect after("y{down}\r").text.contains("1 Premier Tailwind 960.00 0.00 960.00 cheapest")
+  expect after("y{down}\r").selection == "8 Everyday Northpaw 420.00 3,060.00 3,480.00 +2,520.00"
 }
 
 test "the picker opens on the chosen year, from either screen" {
   keys = "y{down}\r{each("", "\r")}"
-  expect screen_after("{keys}y\r") == screen_after(keys)
+  expect after("{keys}y\r").drawn() == after(keys).drawn()
 }
 
 test "Escape leaves the year as it was" {
-  expect screen_after("y{down}{escape}") == screen_after("")
+  expect after("y{down}{escape}").drawn() == after("").drawn()
 }
 
-test "q quits while a picker is open" {
-  var state = App.new(samples.pet_insurance()), session = ui.Session.new((80, 24))
-  session.send_keys(each("fq", "yq"))
-  _ = render(edit session, edit state)
-  expect session.has_quit()
-}
+test "q quits while a picker is open" { expect after(each("fq", "yq")).session.has_quit() }
 
 // Sends one of the keys or clicks that the last frame listens for, other than q.
-fn send_choice(edit session: ui.Session, choice: u8) {
-  events = session.active_events().filter(event => event is not :key(:char('q'), _))
-  session.send_event(events[choice % events.size])
+fn Program.send_choice(edit self, choice: u8) {
+  events = @session.active_events().filter(event => event is not :key(:char('q'), _))
+  @send(events[choice % events.size])
 }
 
 test "q quits from wherever the other keys lead" (choices: [u8; 12]) {
-  var state = App.new(samples.pet_insurance()), session = ui.Session.new((80, 24))
+  var program = after("")
   for choice in choices {
-    _ = render(edit session, edit state)
-    expect not session.has_quit()
-    send_choice(edit session, choice)
+    expect not program.session.has_quit()
+    program.send_choice(choice)
   }
 
   // In a field, q is typed.
-  session.send_keys(if state.is_typing() { "{escape}q" } else { "q" }, uses_alt: false)
-  _ = render(edit session, edit state)
-  expect session.has_quit()
+  program.press(if program.state.is_typing() { "{escape}q" } else { "q" })
+  expect program.session.has_quit()
 }
 
 test "equal totals are shown with a shared rank" {
-  expect screen_after("y{end}\r").contains("""
+  expect after("y{end}\r").text.contains("""
     4 Per Visit Fetchwell 348.00 0.00 348.00 +252.00
     =5 Everyday Northpaw 420.00 0.00 420.00 +324.00
     =5 Classic Tailwind 420.00 0.00 420.00 +324.00
@@ -108,7 +71,7 @@ test "equal totals are shown with a shared rank" {
 }
 
 test "a filter ranks only the policies that have every ticked coverage" {
-  screen = screen_after("f{down}{down} {down} \r")
+  screen = after("f{down}{down} {down} \r").text
   expect screen.contains("Must cover: dental, wellness") and screen.contains("3 of 9 policies")
   expect screen.contains("""
     1 Everyday Northpaw 420.00 211.15 631.15 cheapest
@@ -118,27 +81,27 @@ test "a filter ranks only the policies that have every ticked coverage" {
 }
 
 test "the pickers show what's ticked, and each year's losses" {
-  coverages = screen_after("f {down}{down} ")
+  coverages = after("f {down}{down} ").text
   expect coverages.contains(each("[x] accident", "[ ] illness", "[x] dental", "[ ] wellness"))
-  expect screen_after("y").contains("Long illness 5 claims, 8,875.80 in losses")
-  expect screen_after("y").contains("No claims no losses")
+  expect after("y").text.contains("Long illness 5 claims, 8,875.80 in losses")
+  expect after("y").text.contains("No claims no losses")
 }
 
 test "unticking a coverage brings its policies back" {
-  expect screen_after("f{end} \rf{end} \r") == screen_after("")
+  expect after("f{end} \rf{end} \r").drawn() == after("").drawn()
 }
 
 test "a filter that nothing meets says so, and can be undone" {
   source = catalog_of("A,,1,fire,,,,,\nB,,2,flood,,,,,", "Quiet,,,")
-  expect screen_of(source, "f {down} \r").contains("No policy covers all of those.")
-  expect screen_of(source, "f {down} \rf \r").contains("1 B 2.00 0.00 2.00 cheapest")
+  expect after("f {down} \r", source).text.contains("No policy covers all of those.")
+  expect after("f {down} \rf \r", source).text.contains("1 B 2.00 0.00 2.00 cheapest")
 }
 
 test "a loss that no policy covers is pointed out, in case it's misspelled" {
-  screen = screen_of(catalog_of("A,,1,fire,,,,,", "Y,,frie,5\nY,,fire,9\nY,,frie,5"), "")
+  screen = after("", catalog_of("A,,1,fire,,,,,", "Y,,frie,5\nY,,fire,9\nY,,frie,5")).text
   expect screen.contains("No loaded policy covers: frie\n")
     and screen.contains("1 A 1.00 10.00 11.00")
-  expect not screen_after("").contains("No loaded policy")
+  expect not after("").text.contains("No loaded policy")
 }
 
 fn misspelled_sample() -> Catalog {
@@ -146,15 +109,15 @@ fn misspelled_sample() -> Catalog {
 }
 
 test "a coverage that no claim needs is pointed out, and isn't taken for another" {
-  screen = screen_of(misspelled_sample(), "")
+  screen = after("", misspelled_sample()).text
   expect screen.lines()[1] == "No sample claim needs: ilness"
   expect screen.contains("7 Everyday Northpaw 420.00 607.75 1,027.75")
-  expect not screen_after("").contains("No sample claim")
+  expect not after("").text.contains("No sample claim")
 }
 
 test "the unneeded coverages are the same in any year and with any filter" {
   (keys, choice) = each(("y{end}\r", "No claims: no losses"), ("f{down} \r", "Must cover: illness"))
-  expect screen_of(misspelled_sample(), keys).contains("{choice}\nNo sample claim needs: ilness\n")
+  expect after(keys, misspelled_sample()).text.contains("{choice}\nNo sample claim needs: ilness\n")
 }
 
 test "each warning has its own line, and the rarest unneeded coverage comes first" {
@@ -163,7 +126,7 @@ test "each warning has its own line, and the rarest unneeded coverage comes firs
     "Y,,illness,5\nY,,dental,5",
   )
 
-  expect screen_of(source, "")
+  expect after("", source).text
     .contains("\nNo loaded policy covers: dental\nNo sample claim needs: dentl, theft, Travel\n")
 }
 
@@ -173,12 +136,12 @@ test "unneeded coverages match by how they read, and a policy counts once for ea
     "Quiet,,,\nY,,Water Damage,0",
   )
 
-  expect screen_of(source, "").lines()[1] == "No sample claim needs: Theft, Travel"
+  expect after("", source).text.lines()[1] == "No sample claim needs: Theft, Travel"
 }
 
 test "a long list of unneeded coverages keeps to one line" {
   covers = List.filled_by(40, n => "peril {n}").join(";")
-  screen = screen_of(catalog_of("A,,1,{covers},,,,,", "Quiet,,,"), "")
+  screen = after("", catalog_of("A,,1,{covers},,,,,", "Quiet,,,")).text
   lines = screen.lines()
   expect lines[1].starts_with("No sample claim needs: peril 0, peril 1, ")
     and lines[1].ends_with("…")
@@ -189,8 +152,8 @@ test "a long list of unneeded coverages keeps to one line" {
 const open_classic = "{down.repeat(5)}\r"
 
 test "an open policy says why it ranks where it does" {
-  expect screen_after(open_classic).contains("Rank 6 of 9: 312.00 more than Everyday (Northpaw)")
-  expect screen_after(open_classic).contains("""
+  expect after(open_classic).text.contains("Rank 6 of 9: 312.00 more than Everyday (Northpaw)")
+  expect after(open_classic).text.contains("""
     Classic Everyday Difference
     Premium 420.00 420.00 0.00
     Deductibles 250.00 0.00 +250.00
@@ -201,13 +164,13 @@ test "an open policy says why it ranks where it does" {
 }
 
 test "the cheapest policy is compared with the next, and a tie is called one" {
-  expect screen_after("\r").contains("Rank 1 of 9: 200.60 less than Accident Only (Burrow)")
-  expect screen_of(catalog_of("A,,1,fire,,,,,\nB,,1,fire,,,,,", "Quiet,,,"), "{down}\r")
+  expect after("\r").text.contains("Rank 1 of 9: 200.60 less than Accident Only (Burrow)")
+  expect after("{down}\r", catalog_of("A,,1,fire,,,,,\nB,,1,fire,,,,,", "Quiet,,,")).text
     .contains("Rank 1 of 2: the same as A")
 }
 
 test "an open policy shows who pays what on each claim" {
-  expect screen_after(open_classic).contains("""
+  expect after(open_classic).text.contains("""
     Claim Coverage Loss Insurer pays Customer pays
     Checkup wellness 140.00 0.00 140.00
     Ear infection illness 185.50 0.00 185.50
@@ -217,10 +180,10 @@ test "an open policy shows who pays what on each claim" {
 }
 
 test "the selected claim is explained, with what carries on to the next" {
-  expect screen_after(open_classic).contains("Customer pays: 140.00 not covered")
-  expect screen_after("{open_classic}{down}")
+  expect after(open_classic).text.contains("Customer pays: 140.00 not covered")
+  expect after("{open_classic}{down}").text
     .contains("Left for the year: 64.50 of the deductible, 10,000.00 of the limit")
-  expect screen_after("{open_classic}{down}{down}").contains("""
+  expect after("{open_classic}{down}{down}").text.contains("""
     Customer pays: 64.50 deductible + 71.10 share
     Left for the year: 0.00 of the deductible, 9,715.60 of the limit
     """)
@@ -228,7 +191,7 @@ test "the selected claim is explained, with what carries on to the next" {
 
 test "losses in the millions are shown in full" {
   source = catalog_of("Home,,9000,fire,,,10,,2000000\nAll,,50000,fire,,,,,", "Y,,fire,12000000")
-  expect screen_of(source, "{down}\r").contains("""
+  expect after("{down}\r", source).text.contains("""
     Over the limit 8,800,000.00 0.00 +8,800,000.00
     Yearly cost 10,009,000.00 50,000.00 +9,959,000.00
     """)
@@ -240,8 +203,8 @@ test "long names don't cut an amount short" {
     "Y,House burns down after lightning strike,fire,1800000",
   )
 
-  expect screen_of(source, "\r").contains("Yearly cost 9,000.00 1,300,900.00 -1,291,900.00")
-  expect screen_of(source, "\r\r").contains("(fire, 1,800,000.00 in the sample)")
+  expect after("\r", source).text.contains("Yearly cost 9,000.00 1,300,900.00 -1,291,900.00")
+  expect after("\r\r", source).text.contains("(fire, 1,800,000.00 in the sample)")
 }
 
 test "large amounts leave room for the names and the totals in the ranking" {
@@ -250,44 +213,39 @@ test "large amounts leave room for the names and the totals in the ranking" {
     "Y,,fire,900000000000",
   )
 
-  expect screen_of(source, "").contains("2 Depot 1,025,000,000,000.00 +775,000,000,000.00")
+  expect after("", source).text.contains("2 Depot 1,025,000,000,000.00 +775,000,000,000.00")
 }
 
 test "a filter and a warning don't take the causes off the screen" {
   source = catalog_of("A,,1,fire,,,,,\nB,,2,fire,,,,,", "Y,,mold,5")
-  expect screen_of(source, "f \r\r").contains("Not covered 5.00 5.00 0.00")
-  expect screen_of(source, "f \r\r").contains("Deductible: none")
+  expect after("f \r\r", source).text.contains("Not covered 5.00 5.00 0.00")
+  expect after("f \r\r", source).text.contains("Deductible: none")
 }
 
 test "terms that wrap don't take the claims off the screen" {
   source = catalog_of("A,,1,fire,1000,2500,12.5,250000,1000000", "Y,,fire,420000\nY,,mold,3000")
-
-  var state = App.new(source), session = ui.Session.new((44, 24))
-  session.send_keys("\r")
-  expect ui.highlighted_text(render(edit session, edit state)).contains("250,000")
+  expect after("\r", source, size: (44, 24)).selection.contains("250,000")
 }
 
 test "two insurers' policies of the same name can be told apart in the causes" {
   source = catalog_of("Standard,North,1,fire,,,,,\nStandard,South,2,fire,,,,,", "Quiet,,,")
-  expect screen_of(source, "{down}\r")
+  expect after("{down}\r", source).text
     .contains("This policy Best rival Difference\nPremium 2.00 1.00 +1.00")
 }
 
 test "a small terminal still shows the claims" {
-  var state = App.new(samples.pet_insurance()), session = ui.Session.new((70, 14))
-  session.send_keys(open_classic)
-  expect squeezed(render(edit session, edit state).text()).contains("310.25 248.20 62.05")
+  expect after(open_classic, size: (70, 14)).text.contains("310.25 248.20 62.05")
 }
 
 test "the year can be changed while a policy is open" {
-  screen = screen_after("\r{end}y{down}\r")
+  screen = after("\r{end}y{down}\r").text
   expect screen.contains("Rank 8 of 9")
     and screen.contains("960.00 share + 1,840.00 over the limit")
-  expect screen_after("\ry{end}\r").contains("This year has no claims")
+  expect after("\ry{end}\r").text.contains("This year has no claims")
 }
 
 test "Escape goes back to the ranking, at the same policy" {
-  expect selection_after("{open_classic}{escape}").starts_with("6 Classic")
+  expect after("{open_classic}{escape}").selection.starts_with("6 Classic")
 }
 
 // Lean costs 100 and the loss, up to 600. Capped costs 300, and whatever is over 2,000.
@@ -296,7 +254,7 @@ fn two_rivals() -> Catalog {
 }
 
 test "the chart says which policy is the cheapest at which sizes" {
-  screen = screen_of(two_rivals(), "\r\r")
+  screen = after("\r\r", two_rivals()).text
   expect screen.contains("When Capped wins")
   expect screen.contains("""
     Wins at 20 of these 51 sizes, and ties at 2
@@ -315,7 +273,7 @@ test "the chart says which policy is the cheapest at which sizes" {
 
 test "a policy that never wins is told where it comes closest" {
   source = catalog_of("Free,,0,fire,,200,,,\nDear,,900,fire,,,,,", "Y,Shed,fire,1500")
-  expect screen_of(source, "{down}\r\r")
+  expect after("{down}\r\r", source).text
     .contains("Wins at none of these sizes. It's closest at 200.00, 700.00 behind.")
 }
 
@@ -325,15 +283,15 @@ test "a win in the sample isn't hidden by steps that pass over it" {
     "Y,Shed,fire,1000",
   )
 
-  expect screen_of(source, "\r").contains("Rank 1 of 3: 300.00 less than Lean")
-  expect screen_of(source, "\r\r").contains("Wins at 30 of these 51 sizes")
-  expect screen_of(source, "\r\r-----")
+  expect after("\r", source).text.contains("Rank 1 of 3: 300.00 less than Lean")
+  expect after("\r\r", source).text.contains("Wins at 30 of these 51 sizes")
+  expect after("\r\r-----", source).text
     .contains("Wins at none of these sizes, but wins in the sample\nSteps of 2,000.00")
 }
 
 test "a chart opens wide enough to show a win past a rival's limit" {
   source = catalog_of("Capped,,100,illness,,,,,5000\nOpen,,300,illness,,,,,", "Y,,illness,500")
-  screen = screen_of(source, "{down}\r\r")
+  screen = after("{down}\r\r", source).text
   expect screen.contains("Wins at 24 of these 51 sizes, and ties at 1\nSteps of 200.00 in")
   expect screen.contains("\n5,400.00 10,000.00 Open\n")
 }
@@ -344,23 +302,23 @@ test "a chart opens on both ends of a win, however steep a rival's deductible is
     "Y,,illness,100",
   )
 
-  screen = screen_of(source, "{down}\r\r")
+  screen = after("{down}\r\r", source).text
   expect screen.contains("Wins at 19 of these 51 sizes, and ties at 2\nSteps of 20.00 in")
   expect screen.contains("\n220.00 580.00 Half\n")
 }
 
 test "the first look in README.md, and the claim after it" {
-  first = screen_after("\r\r")
+  first = after("\r\r").text
   expect first.contains("Wins at 33 of these 51 sizes\nSteps of 50.00 in Checkup")
   expect first.contains("\n0.00 1,600.00 Everyday (Northpaw)\n1,650.00 2,500.00 Premier")
 
-  next = screen_after("\r\rc")
+  next = after("\r\rc").text
   expect next.contains("Wins at 26 of these 51 sizes\nSteps of 50.00 in Ear infection")
   expect next.contains("\n0.00 1,250.00 Everyday (Northpaw)\n")
 }
 
 test "a policy that wins on no candidate opens on a step that reaches the deductibles" {
-  screen = screen_after("{down.repeat(7)}\r\r")
+  screen = after("{down.repeat(7)}\r\r").text
   expect screen.contains("When Essential (Burrow) wins") and screen.contains("Wins at none")
   expect screen.contains("Steps of 100.00 in Checkup")
 }
@@ -373,51 +331,48 @@ test "the cursor moves by a step, or to the next change of winner" {
     (left.repeat(20), "At 0.00: costs 300.00, rank 2, 200.00 more than Lean"),
   )
 
-  expect screen_of(two_rivals(), "\r\r{keys}").contains(expected)
+  expect after("\r\r{keys}", two_rivals()).text.contains(expected)
 }
 
 test "the sizes in view follow the cursor past the edge" {
-  expect screen_of(two_rivals(), "\r\r{right.repeat(36)}").contains("2,600.00 7,600.00 Lean")
+  expect after("\r\r{right.repeat(36)}", two_rivals()).text.contains("2,600.00 7,600.00 Lean")
 }
 
 test "a change of winner at the very last step has a range of its own" {
   source = catalog_of("Lean,,0,fire,,,100,,\nFull,,50,fire,,,,,", "Y,,fire,1")
-  expect squeezed(ui.highlighted_text(frame_after(source, "\r\r{down}")))
-    == "50.00 50.00 Tie of 2: Lean, Full"
+  expect after("\r\r{down}", source).selection == "50.00 50.00 Tie of 2: Lean, Full"
 }
 
 test "= zooms in too, so that it needs no Shift" {
-  expect screen_of(two_rivals(), "\r\r=").contains("Steps of 50.00 in Shed")
+  expect after("\r\r=", two_rivals()).text.contains("Steps of 50.00 in Shed")
 }
 
 test "zooming finds a crossing to the cent, and stops at either end" {
-  expect screen_of(two_rivals(), "\r\r{down}{"+".repeat(20)}").contains("""
+  expect after("\r\r{down}{"+".repeat(20)}", two_rivals()).text.contains("""
     2,299.75 2,299.99 Capped
     2,300.00 2,300.00 Tie of 2: Capped, Lean
     2,300.01 2,300.25 Lean
     """)
-  expect screen_of(two_rivals(), "\r\r{"-".repeat(40)}{right.repeat(60)}")
+  expect after("\r\r{"-".repeat(40)}{right.repeat(60)}", two_rivals()).text
     .contains("At 1,000,000,000,000.00:")
 }
 
 test "the selected claim is the one that's varied, and c goes round them all" {
-  expect screen_after("\r{down}\r").contains("in Ear infection (illness, 185.50 in the sample)")
-  expect screen_after("\r{end}\rc").contains("in Checkup (wellness, 140.00 in the sample)")
-  expect selection_after("\r\rcc{escape}").starts_with("Cut paw")
+  expect after("\r{down}\r").text.contains("in Ear infection (illness, 185.50 in the sample)")
+  expect after("\r{end}\rc").text.contains("in Checkup (wellness, 140.00 in the sample)")
+  expect after("\r\rcc{escape}").selection.starts_with("Cut paw")
 }
 
 test "a chart leaves the sample year as it was" {
-  expect screen_after("\r\r{right}-{escape}{escape}") == screen_after("")
+  expect after("\r\r{right}-{escape}{escape}").drawn() == after("").drawn()
 }
 
 // A chart keeps its own copy of the listing, which a new key for a picker could leave behind.
 test "whichever key is pressed on a chart, its rivals are the policies still listed" {
-  var state = App.new(samples.pet_insurance()), session = ui.Session.new((80, 24))
-  session.send_keys("\r\r")
-  _ = render(edit session, edit state)
-  session.send_event(each(session.active_events()))
-  session.send_keys(each("", " ", "{down}\r"))
-  _ = render(edit session, edit state)
+  var program = after("\r\r")
+  program.send(each(program.session.active_events()))
+  program.press(each("", " ", "{down}\r"))
+  state = program.state
   if state.screen is :chart(shown) {
     expect shown.listing == state.listing
     expect (shown.own, shown.varied) == (state.selected, state.selected_claim)
@@ -425,29 +380,22 @@ test "whichever key is pressed on a chart, its rivals are the policies still lis
 }
 
 test "there's no chart without a claim or a rival" {
-  expect screen_after("y{end}\r\r\r").contains("This year has no claims")
-  expect screen_of(catalog_of("A,,1,fire,,,,,", "Y,,fire,5"), "\r\r").contains("there's no rival")
-}
-
-// Returns the words of this color on each line that has any. It leaves out a chart's bars.
-fn words_in(frame: Frame, color: Color) -> List<Text> {
-  lines = frame.runs()
-    .map(runs => runs.filter(run => run.style.color == color).map(run => run.text).join(" "))
-  lines.map(line => squeezed(line)).filter(line => line.bytes.any(byte => byte.is_digit()))
+  expect after("y{end}\r\r\r").text.contains("This year has no claims")
+  expect after("\r\r", catalog_of("A,,1,fire,,,,,", "Y,,fire,5")).text.contains("there's no rival")
 }
 
 test "every policy that shares the first rank is green, and no other" {
   source = catalog_of("A,,1,fire,,,,,\nB,,1.01,fire,,,,,\nC,,1,fire,,,,,", "Quiet,,,")
-  expect words_in(frame_after(source, end), :green)
+  expect after(end, source).words_in(:green)
     == ["=1 A 1.00 0.00 1.00 cheapest", "=1 C 1.00 0.00 1.00 cheapest"]
 }
 
 test "on a chart, only a win is green, a tie is yellow and a loss is red" {
-  frame = frame_after(two_rivals(), "\r\r{end}")
-  expect words_in(frame, :green) == ["300.00 2,200.00 Capped"]
-  expect words_in(frame, :yellow)
+  program = after("\r\r{end}", two_rivals())
+  expect program.words_in(:green) == ["300.00 2,200.00 Capped"]
+  expect program.words_in(:yellow)
     == ["200.00 200.00 Tie of 2: Capped, Lean", "2,300.00 2,300.00 Tie of 2: Capped, Lean"]
-  expect words_in(frame, :red) == ["At 2,400.00: costs 700.00, rank 2, 100.00 more than Lean"]
+  expect program.words_in(:red) == ["At 2,400.00: costs 700.00, rank 2, 100.00 more than Lean"]
 }
 
 // A panic in the view fails this test.
@@ -458,17 +406,16 @@ test "any keys and clicks work on a screen of any size" (choices: List<u8>, colu
   )
 
   for source in [samples.pet_insurance(), extremes] {
-    var state = App.new(source), session = ui.Session.new((Int(columns), Int(rows % 50)))
-    _ = render(edit session, edit state)
+    var program = after("", source, size: (Int(columns), Int(rows % 50)))
     for choice in choices.first_items(40) {
-      send_choice(edit session, choice)
-      expect not render(edit session, edit state).text().contains("\x1b")
+      program.send_choice(choice)
+      expect not program.drawn().contains("\x1b")
     }
   }
 }
 
 test "a cell of two lines loads, if one of them has too few commas to be a row" {
-  screen = screen_of(samples.edited("Checkup", "\"Exam, shots, tags,\nand nails\""), "")
+  screen = after("", samples.edited("Checkup", "\"Exam, shots, tags,\nand nails\"")).text
   expect screen.contains("Typical year: 4 claims")
   expect screen.contains("1 Everyday Northpaw 420.00 211.15 631.15")
 }
@@ -483,32 +430,32 @@ test "a cell or a coverage that only looks filled leaves the ranking as it was" 
 
   source = samples.edited(was, now)
   expect source.years.size == 4 and source.coverages.size == 4
-  expect screen_of(source, "") == screen_after("")
-  expect screen_of(source, "{down}w").contains("Yearly limit no limit")
+  expect after("", source).drawn() == after("").drawn()
+  expect after("{down}w", source).text.contains("Yearly limit no limit")
 }
 
 test "a claim whose description only looks filled is listed by its coverage" {
-  expect screen_of(samples.edited("Checkup", "\u{200b}"), "\r")
+  expect after("\r", samples.edited("Checkup", "\u{200b}")).text
     .contains("\nwellness wellness 140.00")
 }
 
 test "a tried limit that only looks filled is no limit" {
-  expect screen_after("w{end}\r\u{200b}\r").contains("Yearly limit no limit (loaded 2,000.00)")
+  expect after("w{end}\r\u{200b}\r").text.contains("Yearly limit no limit (loaded 2,000.00)")
 }
 
 test "a description of two lines is listed on one" {
-  expect screen_of(samples.edited("Checkup", "\"Checkup\nand shots\""), "\r")
+  expect after("\r", samples.edited("Checkup", "\"Checkup\nand shots\"")).text
     .contains("\nCheckup and shots wellness 140.00")
 }
 
 test "a line break or a tab in a policy's name shows as a space" {
   source = samples.edited("Everyday", "\"Everyday{each("\n", "\t")}Care\"")
-  expect frame_after(source, "").text().contains("Everyday Care (Northpaw) covers")
-  expect frame_after(source, "\r").text().contains("╭ Everyday Care (Northpaw) ─")
+  expect after("", source).drawn().contains("Everyday Care (Northpaw) covers")
+  expect after("\r", source).drawn().contains("╭ Everyday Care (Northpaw) ─")
 }
 
 test "a year's name of two lines is on one in the picker, and beside its figures" {
   source = samples.edited("Typical year,Checkup", "\"Typical\nyear\",Checkup")
-  expect screen_of(source, "y").contains("Typical year 4 claims")
-  expect screen_of(source, "w").contains("\nTypical year 631.15")
+  expect after("y", source).text.contains("Typical year 4 claims")
+  expect after("w", source).text.contains("\nTypical year 631.15")
 }
