@@ -60,6 +60,13 @@ test "a mistake names its file and line" {
   expect main() == 1 and Log.lines == ["policy-wins: claims.csv, line 2: amount is blank"]
 }
 
+test "if both files have a mistake, only the policies' is reported" {
+  run_as_written()
+  Fs.files["policies.csv"] = samples.policies_csv.bytes.replace("Tailwind,960", "Tailwind,")
+  Fs.files["claims.csv"] = samples.claims_csv.bytes.replace("wellness,140", "wellness,")
+  expect main() == 1 and Log.lines == ["policy-wins: policies.csv, line 10: premium is blank"]
+}
+
 test "an é from an older spreadsheet is reported with its file and line" {
   run_as_written()
   (name, sample, word, line) = each(

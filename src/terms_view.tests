@@ -91,6 +91,20 @@ test "if the years don't all fit, the chosen one is in view and the rest are cou
   expect program.shows("{count - in_view} more years left out") == (count > 11)
 }
 
+test "with few rows for the years, their headings go first, and then the count of the rest" {
+  (rows, lines) = each(
+    (
+      15,
+      "Sample year Yearly cost Rank vs. best rival\nTypical year 631.15 1 -200.60\n3 more years left out",
+    ),
+    (14, "Typical year 631.15 1 -200.60\n3 more years left out"),
+    (13, "Typical year 631.15 1 -200.60"),
+  )
+
+  // There's a rule above them, and the border below.
+  expect after("w", size: (80, rows)).shows("\n{lines}\n")
+}
+
 const essential_line = "Trying other terms for: Essential (Burrow)"
 
 // Essential is eighth, and its yearly deductible is the third row.
@@ -157,6 +171,15 @@ test "a refused value changes nothing, and the field stays open with the reason"
 
   program.press("\r")
   expect program.shows("{Term.all[row].title} to try:") and not program.text.contains(reason)
+}
+
+test "a field doesn't take CSV's quotation marks" {
+  program = after("w\r\"100\"\r")
+  expect program.shows("""
+    Premium to try: "100"
+    premium is ""100"", but has to be an amount such as 1200 or 1200.50
+    """)
+  expect program.shows("Typical year 631.15 1 -200.60") and not program.text.contains("Trying")
 }
 
 test "a blank limit is no limit" {

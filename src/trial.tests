@@ -86,6 +86,17 @@ test "t does nothing on the other screens, or in a picker" {
   expect after("{keys}t").drawn() == after(keys).drawn()
 }
 
+test "u and w do nothing in a picker" {
+  var program = after("\rt{escape}{each("f", "y")}")
+  before = program.drawn()
+  program.press(each("u", "w"))
+  expect program.drawn() == before
+
+  program.press(escape)
+  expect program.top() == "Trying other terms for: Everyday (Northpaw)"
+  expect program.selection == "1 Everyday Northpaw 420.00 323.15 743.15 cheapest"
+}
+
 test "the warnings go by the files alone" {
   claims = "{claim_rows}Typical year,Boarding,kennel,90\n"
   var program = after("{down.repeat(6)}\r{end}", catalog_of(claims: claims))

@@ -104,6 +104,25 @@ test "a loss that no policy covers is pointed out, in case it's misspelled" {
   expect not after("").text.contains("No loaded policy")
 }
 
+test "a slip in a year's name makes a new year, without a warning" {
+  var program = after("", samples.edited("Typical year,Cut paw", "Typcal year,Cut paw"))
+  expect program.top() == "Typical year: 3 claims, 635.75 in losses"
+  expect program.text.lines()[1] == "9 of 9 policies"
+  expect program.shows("1 Everyday Northpaw 420.00 127.15 547.15 cheapest")
+  expect program.shows("4 Safety Net Northpaw 180.00 635.75 815.75 +268.60")
+
+  program.press("y{down}")
+  expect program.state.loaded.years.size == 5
+  expect program.selection == "Typcal year 1 claim, 420.00 in losses"
+}
+
+test "a comma in a claim's coverage is part of one name" {
+  program = after("", samples.edited("Cut paw,accident", `Cut paw,"accident, illness"`))
+  expect program.shows("No loaded policy covers: accident, illness")
+  expect program.shows("1 Everyday Northpaw 420.00 547.15 967.15 cheapest")
+  expect program.shows("9 Premier Tailwind 960.00 420.00 1,380.00 +412.85")
+}
+
 fn misspelled_sample() -> Catalog {
   samples.edited("Northpaw,420,accident;illness", "Northpaw,420,accident;ilness")
 }
@@ -233,6 +252,18 @@ test "two insurers' policies of the same name can be told apart in the causes" {
     .contains("This policy Best rival Difference\nPremium 2.00 1.00 +1.00")
 }
 
+test "a short terminal loses the coverages and terms first, and then the causes" {
+  (rows, has_terms, has_causes) =
+    each((21, true, true), (20, false, true), (19, false, true), (18, false, false))
+  program = after("\r", size: (80, rows))
+  expect program.shows("Covers accident, illness, dental, wellness") == has_terms
+  expect program.text.contains("Deductible: none") == has_terms
+  expect program.shows("Yearly cost 631.15 831.75 -200.60") == has_causes
+  if not has_causes {
+    expect program.text.contains(each("Checkup", "Ear infection", "Cut paw", "Upset stomach"))
+  }
+}
+
 test "a small terminal still shows the claims" {
   expect after(open_classic, size: (70, 14)).text.contains("310.25 248.20 62.05")
 }
@@ -287,6 +318,13 @@ test "a win in the sample isn't hidden by steps that pass over it" {
   expect after("\r\r", source).text.contains("Wins at 30 of these 51 sizes")
   expect after("\r\r-----", source).text
     .contains("Wins at none of these sizes, but wins in the sample\nSteps of 2,000.00")
+}
+
+test "a loss in the sample that the steps pass over isn't pointed out" {
+  source = catalog_of("Half,,100,fire,,,50%,,\nCapped,,301,fire,,,,404,", "Y,,fire,404")
+  expect after(down, source).selection == "2 Half 100.00 202.00 302.00 +1.00"
+  expect after("{down}\r\r", source)
+    .shows("Wins at 51 of these 51 sizes\nSteps of 20.00 in fire (fire, 404.00 in the sample)")
 }
 
 test "a chart opens wide enough to show a win past a rival's limit" {
