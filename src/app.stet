@@ -6,9 +6,8 @@ import ./outlook { Outlook }
 import ./term { Term, Value }
 import ./trial
 
-// Every screen but the ranking is about the selected policy. `unlisted` is a policy's screen after
-// a trial has taken it out of the filter. It has no row then, so this holds its position.
-pub type Screen = ranking | policy | unlisted(Size) | chart(Chart) | terms(TermsScreen)
+// Every screen but the ranking is about the selected policy.
+pub type Screen = ranking | policy | chart(Chart) | terms(TermsScreen)
 
 // The screen of what it takes to win.
 pub data TermsScreen {
@@ -34,8 +33,9 @@ pub type App {
   pub readonly on_trial: List<Size> = [],
   // These depend on the files alone, so they're found just once.
   pub readonly unneeded_coverages: Frozen<List<Text>>,
-  // A row of the listing, or 0 if that's empty.
-  pub selected: Size = 0,
+  // A position in the list of all policies, or none on an empty ranking. Only a policy's own
+  // screen stays on one that isn't listed, which it does after a trial takes that off the list.
+  pub readonly selected: Size? = none,
   // One of the year's claims, or 0 if it has none.
   pub selected_claim: Size = 0,
   pub screen: Screen = :ranking,
@@ -43,6 +43,7 @@ pub type App {
 }
   claim @listing.catalog.years == @loaded.years and @listing.catalog.coverages == @loaded.coverages
   claim @listing.catalog.policies.size == @loaded.policies.size
+  claim if @selected is some(at) { at < @loaded.policies.size }
   claim every at: Size {
     @on_trial.has(at)
       == (at < @loaded.policies.size and @listing.catalog.policies[at] != @loaded.policies[at])
@@ -63,24 +64,46 @@ pub fn App.new(take source: Catalog) -> App {
 
   unneeded_coverages = Frozen.of(source.unneeded_coverages())
   loaded = Frozen.of(source)
-  App { loaded, listing: Frozen.of(Listing.new(loaded, [], 0)), unneeded_coverages }
+  listed = Frozen.of(Listing.new(loaded, [], 0))
+  App { loaded, listing: listed, unneeded_coverages, selected: listed.rows.first()?.policy }
+}
+
+// Returns none if no policy is selected, or if the filter leaves it out.
+pub fn App.selected_row(self) -> Size? {
+  claim (result is none) == @listing.rows.all(row => some(row.policy) != @selected)
+  claim if result is some(row) { @listing.rows.get(row)?.policy == @selected }
+
+  @listing.row_of(try @selected)
+}
+
+// For the screens that always have a policy.
+pub fn App.selected_policy(self) -> Size { @selected else panic("a policy is selected") }
+
+// For those on which it's always listed.
+pub fn App.listed_row(self) -> Size { @selected_row() else panic("the selected policy is listed") }
+
+pub fn App.select_row(edit self, row: Size) {
+  require row < @listing.rows.size
+
+  @selected = @listing.rows[row].policy
+}
+
+// If the selected policy isn't listed, the selection goes to the top.
+pub fn App.open_ranking(edit self) {
+  @screen = :ranking
+  if @selected_row() is none { @selected = @listing.rows.first()?.policy }
 }
 
 pub fn App.open_policy(edit self) {
-  if not @listing.rows.is_empty() { @screen = :policy }
+  if @selected is not none { @screen = :policy }
 }
 
-// Returns a position in the list of all policies, or none on an empty ranking.
-pub fn App.selected_policy(self) -> Size? {
-  if @screen is :unlisted(at) { at } else { @listing.rows.get(@selected)?.policy }
-}
-
-pub fn App.has_rival(self) -> Bool { @listing.rows.size >= 2 and @screen is not :unlisted(_) }
+pub fn App.has_rival(self) -> Bool { @selected_row() is not none and @listing.rows.size >= 2 }
 
 // True unless the screen of what it takes has figures for another listing or policy.
 spec fn App.is_outlook_fresh(self) -> Bool {
   if @screen is :terms(shown) {
-    shown.outlook.value == Outlook.new(@listing, @selected)
+    @selected_row() is some(row) and shown.outlook.value == Outlook.new(@listing, row)
   } else {
     true
   }
@@ -91,12 +114,16 @@ pub fn App.open_terms(edit self) {
 
   claim @screen is :terms(_) and @is_outlook_fresh()
 
-  found = Frozen.of(Outlook.new(@listing, @selected))
+  found = Frozen.of(Outlook.new(@listing, @listed_row()))
   @screen = :terms(TermsScreen { outlook: found, is_from_policy: @screen is :policy })
 }
 
 pub fn App.close_terms(edit self) {
-  @screen = if @screen is :terms(shown) and shown.is_from_policy { :policy } else { :ranking }
+  if @screen is :terms(shown) and shown.is_from_policy {
+    @screen = :policy
+  } else {
+    @open_ranking()
+  }
 }
 
 // A chart needs a claim to vary, and another policy to beat.
@@ -104,7 +131,9 @@ pub fn App.can_chart(self) -> Bool { @has_rival() and not @listing.year().claims
 
 // True if the screen is a chart of the selected policy and claim, against the policies now listed.
 spec fn App.charts_selection(self) -> Bool {
-  @screen is :chart(shown) and shown.is_of(@listing, @selected, @selected_claim)
+  @screen is :chart(shown)
+    and @selected_row() is some(row)
+    and shown.is_of(@listing, row, @selected_claim)
 }
 
 pub fn App.open_chart(edit self) {
@@ -113,17 +142,16 @@ pub fn App.open_chart(edit self) {
 
   // No chart is withheld when there's a claim and a rival, whatever `can_chart` says.
   claim if @selected_claim < @listing.year().claims.size
-      and old @screen is not :unlisted(_)
-      and @selected < @listing.rows.size
-      and @listing.best_rival(@selected) is not none {
+      and @selected_row() is some(row)
+      and @listing.best_rival(row) is not none {
     @charts_selection()
   }
 
-  // The selected row is another policy's then.
-  claim if old @screen is :unlisted(_) { @screen == old @screen }
+  // Nor is there one of a policy that isn't listed.
+  claim if @selected_row() is none { @screen == old @screen }
 
   if @can_chart() {
-    @screen = :chart(Chart.new(@listing, @selected, @selected_claim))
+    @screen = :chart(Chart.new(@listing, @listed_row(), @selected_claim))
   }
 }
 
@@ -166,27 +194,19 @@ pub fn App.toggle_coverage(edit self, coverage: Text) {
 
 // Gives the selected policy this value, on top of any other trials.
 pub fn App.try_value(edit self, value: Value) {
-  require @selected < @listing.rows.size
-
-  spec tried = old @listing.rows[@selected].policy
-  claim trial.is_changed(@listing.catalog, old @listing.catalog, tried, value)
+  claim old @selected is some(at)
+    and trial.is_changed(@listing.catalog, old @listing.catalog, at, value)
   claim @loaded == old @loaded and @is_outlook_fresh()
   claim @listing.required == old @listing.required
     and @listing.year_index == old @listing.year_index
 
-  changed = trial.with_value(@listing.catalog, @listing.rows[@selected].policy, value)
+  changed = trial.with_value(@listing.catalog, @selected_policy(), value)
   @relist(Listing.new(Frozen.of(changed), @listing.required, @listing.year_index))
 }
 
-// True if a policy's screen that was open still shows that policy, as unlisted only if it is.
+// True if a policy's screen that was open still shows that policy.
 spec fn App.keeps_policy_open(self, was: App) -> Bool {
-  if was.screen is :policy | :unlisted(_) and was.selected_policy() is some(at) {
-    @selected_policy() == at
-      and @screen
-        == if @listing.rows.any(row => row.policy == at) { :policy } else { :unlisted(at) }
-  } else {
-    true
-  }
+  if was.screen is :policy { @screen is :policy and @selected == was.selected } else { true }
 }
 
 // The selected policy gains the selected claim's coverage, or loses it, on top of any other trials.
@@ -194,14 +214,14 @@ pub fn App.switch_coverage(edit self) {
   require @selected_claim < @listing.year().claims.size
 
   spec needed = old @listing.year().claims[@selected_claim].coverage
-  claim (old self).selected_policy() is some(at)
+  claim old @selected is some(at)
     and trial.is_switched(@listing.catalog, old @listing.catalog, at, needed)
   claim @loaded == old @loaded and @unneeded_coverages == old @unneeded_coverages
   claim @listing.required == old @listing.required
     and @listing.year_index == old @listing.year_index
   claim @keeps_policy_open(old self) and @selected_claim == old @selected_claim
 
-  tried = @selected_policy() else panic("a policy is open")
+  tried = @selected_policy()
   coverage = @listing.year().claims[@selected_claim].coverage
   changed = trial.with_switch(@listing.catalog, tried, coverage, @loaded.policies[tried].covers)
   @relist(Listing.new(Frozen.of(changed), @listing.required, @listing.year_index))
@@ -231,7 +251,8 @@ pub fn App.submit_field(edit self) {
   @try_value(value)
 }
 
-// The selection stays on its policy wherever that moves, or goes to the top if it's filtered out.
+// Every change of the year, the filter or the trials ends here. The selection is a policy and not a
+// row, so it stays on that policy wherever it moves.
 fn App.relist(edit self, take next: Listing) {
   proved require next.catalog.years == @loaded.years and next.catalog.coverages == @loaded.coverages
   proved require trial.is_none_reordered(next.catalog.policies, @loaded.policies)
@@ -239,24 +260,31 @@ fn App.relist(edit self, take next: Listing) {
   claim @listing.value == old next
   claim @loaded == old @loaded and @is_outlook_fresh()
   claim @keeps_policy_open(old self)
-  claim if (old self).selected_policy() is some(at) and @listing.rows.any(row => row.policy == at) {
-    @listing.rows[@selected].policy == at
+  claim if old @selected is some(at) and @listing.rows.any(row => row.policy == at) {
+    @selected == at
       and (@screen is :terms(_)) == (old @screen is :terms(_) and @listing.rows.size >= 2)
+  } else if @screen is :policy {
+    @selected == old @selected
   } else {
-    @selected == 0 and @screen is not :terms(_)
+    @screen is :ranking and @selected == @listing.rows.first()?.policy
   }
 
-  followed = @selected_policy()
-  found = next.rows.find_where(row => some(row.policy) == followed)
-  @selected = found else 0
   @on_trial = trial.changed_policies(@loaded.policies, next.catalog.policies)
   @listing = Frozen.of(next)
+  @fit_screen_to_listing()
+}
 
-  // A change of coverages can take a policy or its rivals out of the filter, or bring them back.
-  if @screen is :terms(_) and (found is none or not @has_rival()) { @close_terms() }
-  if @screen is :policy | :unlisted(_) and followed is some(at) {
-    @screen = if found is none { :unlisted(at) } else { :policy }
+// A new listing can leave out the selected policy or its rivals, or bring them back.
+fn App.fit_screen_to_listing(edit self) {
+  match @screen {
+    :policy => {}
+    :terms(_) => if @has_rival() { @refresh_outlook() } else { @close_terms() }
+    // No key changes the listing under a chart, which has its own copy.
+    :ranking | :chart(_) => if @selected_row() is none { @open_ranking() }
   }
+}
 
-  if edit @screen is :terms(shown) { shown.outlook = Frozen.of(Outlook.new(@listing, @selected)) }
+fn App.refresh_outlook(edit self) {
+  found = Frozen.of(Outlook.new(@listing, @listed_row()))
+  if edit @screen is :terms(shown) { shown.outlook = found }
 }

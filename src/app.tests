@@ -94,7 +94,8 @@ test "the ranking and the chart agree with the model" (
 
   if rows.size < 2 { return }
   (own, varied) = (picks.0 % rows.size, picks.1 % losses.size)
-  (state.selected, state.selected_claim) = (own, varied)
+  state.select_row(own)
+  state.selected_claim = varied
   state.open_chart()
   :chart(shown) = edit state.screen else panic("there's a claim and a rival")
 

@@ -10,7 +10,7 @@ fn capped_at(limit: Amount) -> Policy { Policy { ..free, yearly_limit: limit } }
 // The first step for the first of these policies, in a year that has just this claim.
 fn step_for(take policies: List<Policy>, amount: Amount) -> Amount {
   listed = Listing.new(Frozen.of(one_year(policies, [fire(amount)])), [], 0)
-  own = listed.rows.find_where(row => row.policy == 0) else panic("there's no filter")
+  own = listed.row_of(0) else panic("there's no filter")
   scale.step_at(choose(listed, own, 0))
 }
 

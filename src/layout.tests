@@ -58,7 +58,7 @@ fn expect_amounts(text: Str, amounts: [Money]) {
 }
 
 fn Program.check_ranking(self) {
-  (listed, row) = (@state.listing, @state.selected)
+  (listed, row) = (@state.listing, @state.listed_row())
   expect @selection.contains(listed.policy_at(row).name.first_bytes(5))
   expect_amounts(@selection, [listed.rows[row].total])
   if listed.rows[row].rank > 1 {
@@ -67,7 +67,7 @@ fn Program.check_ranking(self) {
 }
 
 fn Program.check_policy(self) {
-  offer = @state.listing.policy_at(@state.selected)
+  offer = @state.listing.policy_at(@state.listed_row())
   claims = @state.listing.year().claims
   split = offer.settle(claims)[@state.selected_claim]
   expect_amounts(@selection, [
@@ -81,8 +81,8 @@ fn Program.check_policy(self) {
   expect_amounts(@text, parts.filter(part => part > 0))
   expect_amounts(@text, [left.limit else panic("each policy has one")])
 
-  rival = @state.listing.best_rival(@state.selected) else panic("three are listed")
-  for row in [@state.selected, rival] {
+  rival = @state.listing.best_rival(@state.listed_row()) else panic("three are listed")
+  for row in [@state.listed_row(), rival] {
     cost = @state.listing.policy_at(row).breakdown(claims)
     causes = [cost.premium, cost.deductible, cost.share, cost.over_limit, cost.uncovered]
     expect_amounts(@text, causes.filter(cause => cause > 0) + [cost.total()])
@@ -106,7 +106,8 @@ fn Program.check_chart(self) {
 
 fn check_screens(edit rng: Rng) {
   var program = after("", random_catalog(edit rng))
-  (program.state.selected, program.state.selected_claim) = (rng.below(3), rng.below(3))
+  program.state.select_row(rng.below(3))
+  program.state.selected_claim = rng.below(3)
 
   program.check_from_ranking(["", "f \r"][rng.below(2)])
 }
@@ -138,7 +139,7 @@ fn amount_in(value: Value) -> Money? {
 
 fn Program.check_terms(self) {
   :terms(shown) = @state.screen else panic("there's a rival")
-  at = @state.listing.rows[@state.selected].policy
+  at = @state.selected_policy()
   var values = [@state.loaded, @state.listing.catalog].flat_map(
     source => Term.all.map(row => row.value_in(source.policies[at]))
   )

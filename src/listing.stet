@@ -41,6 +41,14 @@ pub fn Listing.policy_at(self, row: Size) -> read Policy {
   @catalog.policies[@rows[row].policy]
 }
 
+// `policy` is a position in the list of all policies. Returns none if the filter leaves it out.
+pub fn Listing.row_of(self, policy: Size) -> Size? {
+  claim (result is none) == @rows.all(row => row.policy != policy)
+  claim if result is some(row) { row < @rows.size and @rows[row].policy == policy }
+
+  @rows.find_where(row => row.policy == policy)
+}
+
 pub fn Listing.is_tied(self, row: Size) -> Bool {
   require row < @rows.size
 

@@ -49,8 +49,7 @@ fn placing(listed: Listing, policy: Size) -> Placing {
       and result.gap.units == standing.total.units - listed.rows[best].total.units
   }
 
-  own = listed.rows.find_where(row => row.policy == policy)
-    else panic("every year lists the same policies")
+  own = listed.row_of(policy) else panic("every year lists the same policies")
   rival = listed.best_rival(own) else panic("another policy is listed")
   standing = listed.rows[own]
   Placing {

@@ -27,13 +27,10 @@ table Column  | title: Str       | width: ui.Length | align: ui.Align {
 
 pub fn show(edit state: App) {
   listed = state.listing
-  offer = listed.catalog.policies[state.selected_policy() else panic("a policy is open")]
-  rival = if state.has_rival() { listed.best_rival(state.selected) } else { none }
-  headline = if state.screen is :unlisted(_) {
-    why_unlisted(offer, listed.required)
-  } else {
-    verdict(listed, state.selected)
-  }
+  offer = listed.catalog.policies[state.selected_policy()]
+  row = state.selected_row()
+  rival = if row is some(own) { listed.best_rival(own) } else { none }
+  headline = row.map(own => verdict(listed, own)) else why_unlisted(offer, listed.required)
 
   ui.panel(
     wording.full_name(offer),
@@ -55,7 +52,7 @@ pub fn show(edit state: App) {
 
   if state.has_rival() and ui.is_pressed(:char('w'), help: "to win") { state.open_terms() }
   if ui.is_pressed(:char('y'), help: "year") { state.picker = :year(listed.year_index) }
-  if ui.is_pressed(:escape, help: "back") { state.screen = :ranking }
+  if ui.is_pressed(:escape, help: "back") { state.open_ranking() }
 }
 
 fn verdict(listed: Listing, row: Size) -> Text {

@@ -32,8 +32,8 @@ pub fn show(edit state: App) {
       return ui.text("No policy covers all of those. Press f to change the filter.")
     }
 
-    ui.with_size((room, _) => { state.selected = ranking_table(listed, state.selected, room) })
-    offer = listed.policy_at(state.selected)
+    ui.with_size((room, _) => state.select_row(ranking_table(listed, state.listed_row(), room)))
+    offer = listed.catalog.policies[state.selected_policy()]
     ui.separator()
     ui.label("{wording.full_name(offer)} covers {wording.coverages(offer)}")
     ui.text(wording.terms(offer), style: wording.muted)

@@ -13,8 +13,8 @@ const column_gap = 2
 
 pub fn show(edit state: App) {
   listed = state.listing
-  offer = listed.policy_at(state.selected)
-  loaded = state.loaded.policies[listed.rows[state.selected].policy]
+  offer = listed.catalog.policies[state.selected_policy()]
+  loaded = state.loaded.policies[state.selected_policy()]
   :terms(shown) = edit state.screen else panic("this is the screen that's open")
 
   var is_submitted = false

@@ -11,7 +11,7 @@ const least_name_width = 4
 
 pub fn show(state: App) {
   names = state.on_trial.map(at => wording.full_name(state.loaded.policies[at]))
-  open = state.on_trial.find_where(at => some(at) == state.selected_policy())
+  open = state.on_trial.find_where(at => some(at) == state.selected)
   ui.component("trials", () => ui.with_size(height: :fixed(1), (columns, _) => {
     ui.label("{start}{fitted(names, open, columns - start.size)}", style: wording.tried)
   }))

@@ -19,7 +19,7 @@ fn with_trials(names: [Text], tried: [Int], columns: Size) -> Program {
   policies = names.map(name => Policy { name, covers: ["fire"] })
   var program = after("", one_year(policies, [fire(5)]), size: (columns, 24))
   for at in tried {
-    program.state.selected = at
+    program.state.select_row(at)
     program.state.try_value(:yearly_limit(9))
   }
 
@@ -53,7 +53,7 @@ test "every policy on trial is named or counted, and the open one is named" (see
   var program = with_trials(names, tried, columns)
 
   open = rng.below(names.size)
-  program.state.selected = open
+  program.state.select_row(open)
 
   // These lead to the ranking, the policy, what it takes, and the chart.
   for keys in ["", "\r", "w", "{escape}\r"] {

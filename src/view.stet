@@ -17,7 +17,7 @@ pub fn show(edit state: App) {
   warn_of_unknown_coverages(state)
   match state.screen {
     :ranking => ranking_view.show(edit state)
-    :policy | :unlisted(_) => policy_view.show(edit state)
+    :policy => policy_view.show(edit state)
     :chart(_) => chart_view.show(edit state)
     :terms(_) => terms_view.show(edit state)
   }

@@ -413,7 +413,7 @@ test "whichever key is pressed on a chart, its rivals are the policies still lis
   state = program.state
   if state.screen is :chart(shown) {
     expect shown.listing == state.listing
-    expect (shown.own, shown.varied) == (state.selected, state.selected_claim)
+    expect (shown.own, shown.varied) == (state.listed_row(), state.selected_claim)
   }
 }
 
