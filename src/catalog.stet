@@ -1,8 +1,8 @@
 // The policies and the sample years, as read from their two files.
-import unicode
 import ./money { Money, max_amount }
+import ./naming { has_line_break, looks_blank, name_key, one_line }
 import ./policy { Claim, Policy }
-import ./sheet { Mistake, Row, looks_blank, name_key }
+import ./sheet { Mistake, Row }
 import ./term { Term }
 
 pub data Year { name: Text, claims: List<Claim> = [] }
@@ -97,13 +97,6 @@ fn coverage_counts(policies: [Policy]) -> Map<Text, Int> {
   counts
 }
 
-// Every name and description is kept in this form, so that no screen has to tidy one.
-fn one_line(name: Str) -> Text {
-  unicode.words(name).filter(word => not looks_blank(word)).join(" ")
-}
-
-expect one_line("Cut\tpaw,\r\nleft \u{200b} side") == "Cut paw, left side"
-
 // Gives each coverage the spelling that it first had, so that the rest of the program can use `==`.
 type Spellings { by_key: Map<Text, Text> = Map() }
 
@@ -126,8 +119,6 @@ fn read_policies(file: [u8], edit spellings: Spellings) -> List<Policy> {
   policies
 }
 
-fn is_line_break(char: Char) -> Bool { char is '\n'..='\r' | '\u{85}' | '\u{2028}' | '\u{2029}' }
-
 fn read_policy(row: Row, edit spellings: Spellings) -> Policy {
   var covers = List<Text>()
   for name in row.text("covers").split(';') {
@@ -137,7 +128,7 @@ fn read_policy(row: Row, edit spellings: Spellings) -> Policy {
       fail row.mistake("covers needs a semicolon between coverages, not a comma")
     }
 
-    if unicode.trim(name).chars.any(char => is_line_break(char)) {
+    if has_line_break(name) {
       fail row.mistake("covers needs a semicolon between coverages, not a line break")
     }
 

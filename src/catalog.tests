@@ -1,3 +1,5 @@
+import unicode
+
 const one_policy = "Basic,Acme,100,fire,,,,,"
 const one_claim = "Bad,Shed,fire,50"
 

@@ -5,8 +5,8 @@ import extra/tui { Style }
 import ./app { App }
 import ./listing { Listing }
 import ./money { Money }
+import ./naming { name_key }
 import ./policy { Balance, Breakdown, Claim, Policy, Split }
-import ./sheet { name_key }
 import ./wording { cash, signed }
 
 // Two rules, the headings, a claim, up to three rows on what the customer pays, and what's left.

@@ -2,26 +2,11 @@
 import csv
 import unicode
 import ./money { Amount, Money, Percent, Hundredths, max_amount }
+import ./naming { looks_blank, name_key }
 
 pub data Mistake { line: Size, message: Text }
 
 pub type Row { line: Size, cells: Map<Text, Text> }
-
-// Names have the same key if they read the same. Text that's pasted from a web page or a document
-// often has a no-break space, or a character that can't be seen at all.
-pub fn name_key(name: Str) -> Text {
-  var visible = ""
-  for char in name.chars {
-    if not unicode.is_default_ignorable(char) { visible.push_char(char) }
-  }
-
-  unicode.name_key(unicode.words(visible).join(" "))
-}
-
-// True if it has nothing but spaces and invisible characters.
-pub fn looks_blank(text: Str) -> Bool {
-  text.chars.all(char => char.is_space() or unicode.is_default_ignorable(char))
-}
 
 fn contents(cell: Str) -> Text {
   if looks_blank(cell) { "" } else { "{unicode.trim(cell)}" }
