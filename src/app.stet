@@ -242,8 +242,8 @@ pub fn App.is_typing(self) -> Bool { @screen is :terms(shown) and shown.field is
 pub fn App.submit_field(edit self) {
   :terms(shown) = edit @screen else panic("only that screen has a field")
   edit field = shown.field else panic("the field is open")
-  value = shown.selected.read_typed(field.typed) catch mistake {
-    field.refusal = mistake.message
+  value = shown.selected.read_typed(field.typed) catch refusal {
+    field.refusal = refusal.message
     return
   }
 

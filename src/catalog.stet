@@ -1,4 +1,5 @@
 // The policies and the sample years, as read from their two files.
+import ./cell { Refusal }
 import ./money { Money, max_amount }
 import ./naming { has_line_break, looks_blank, name_key, one_line }
 import ./policy { Claim, Policy }
@@ -109,7 +110,7 @@ fn read_policies(file: [u8], edit spellings: Spellings) -> List<Policy> {
   sheet.each_row(file, policy_columns, row => {
     found = read_policy(row, edit spellings)
     if not seen.add((name_key(found.name), name_key(found.insurer))) {
-      fail row.mistake("this insurer already has a policy named {row.text("policy")}")
+      fail Refusal { message: "this insurer already has a policy named {row.cell("policy").text}" }
     }
 
     policies.push(found)
@@ -121,36 +122,36 @@ fn read_policies(file: [u8], edit spellings: Spellings) -> List<Policy> {
 
 fn read_policy(row: Row, edit spellings: Spellings) -> Policy {
   var covers = List<Text>()
-  for name in row.text("covers").split(';') {
+  for name in row.cell("covers").text.split(';') {
     if looks_blank(name) { continue }
 
     if name.has(',') {
-      fail row.mistake("covers needs a semicolon between coverages, not a comma")
+      fail Refusal { message: "covers needs a semicolon between coverages, not a comma" }
     }
 
     if has_line_break(name) {
-      fail row.mistake("covers needs a semicolon between coverages, not a line break")
+      fail Refusal { message: "covers needs a semicolon between coverages, not a line break" }
     }
 
     covers.push_unique(spellings.first(name))
   }
 
-  if covers.is_empty() { fail row.mistake("covers is blank") }
+  if covers.is_empty() { fail Refusal { message: "covers is blank" } }
 
   var offer = Policy {
-    name: one_line(row.filled_text("policy")),
-    insurer: one_line(row.text("insurer")),
+    name: one_line(row.cell("policy").filled_text()),
+    insurer: one_line(row.cell("insurer").text),
     covers,
   }
 
-  for column in Term.all { offer = column.read(row).applied_to(offer) }
+  for column in Term.all { offer = column.read(row.cell(column.name)).applied_to(offer) }
   offer
 }
 
 fn read_years(file: [u8], edit spellings: Spellings) -> List<Year> {
   var years = Map<Text, Year>(), totals = Map<Text, Money>()
   sheet.each_row(file, claim_columns, row => {
-    name = row.filled_text("year")
+    name = row.cell("year").filled_text()
     key = name_key(name)
     edit year = years.get_or_insert_by(key, () => Year { name: one_line(name) })
     loss = read_claim(row, edit spellings) else return
@@ -159,7 +160,9 @@ fn read_years(file: [u8], edit spellings: Spellings) -> List<Year> {
     edit total = totals.get_or_insert(key, 0)
     total += loss.amount
     if total > max_amount {
-      fail row.mistake("this year's claims add up to over {max_amount.text().with_commas()}")
+      fail Refusal {
+        message: "this year's claims add up to over {max_amount.text().with_commas()}",
+      }
     }
 
     year.claims.push(loss)
@@ -174,16 +177,16 @@ fn read_years(file: [u8], edit spellings: Spellings) -> List<Year> {
 
 // Returns none for a row that only names a year, which is how a year without claims is written.
 fn read_claim(row: Row, edit spellings: Spellings) -> Claim? {
-  if claim_columns.all(column => column == "year" or row.text(column).is_empty()) { return none }
+  if claim_columns.all(column => column == "year" or row.cell(column).is_blank()) { return none }
 
-  coverage = spellings.first(row.filled_text("coverage"))
-  if coverage.has(';') { fail row.mistake("a claim has only one coverage") }
+  coverage = spellings.first(row.cell("coverage").filled_text())
+  if coverage.has(';') { fail Refusal { message: "a claim has only one coverage" } }
 
-  description = if row.text("description").is_empty() {
+  description = if row.cell("description").is_blank() {
     coverage
   } else {
-    one_line(row.text("description"))
+    one_line(row.cell("description").text)
   }
 
-  Claim { coverage, amount: row.amount("amount"), description }
+  Claim { coverage, amount: row.cell("amount").amount(), description }
 }

@@ -1,21 +1,16 @@
 // Reads the cells of a CSV file by their column's name, and says where a mistake is.
 import csv
-import unicode
-import ./money { Amount, Money, Percent, Hundredths, max_amount }
+import ./cell { Cell, Refusal }
 import ./naming { looks_blank, name_key }
 
 pub data Mistake { line: Size, message: Text }
 
-pub type Row { line: Size, cells: Map<Text, Text> }
-
-fn contents(cell: Str) -> Text {
-  if looks_blank(cell) { "" } else { "{unicode.trim(cell)}" }
-}
+pub type Row { line: Size, cells: List<Cell> }
 
 // Passes on each row that isn't blank, and fails with the file's first mistake, whether that's
-// found here or by `handle`. Every one of `columns` has to be there, so that a misspelled heading
-// can't pass for "no limit". Other columns are ignored.
-pub fn each_row(file: [u8], columns: [Str], handle: fn(Row) fails Mistake) {
+// found here or is a row that `handle` refuses. Every one of `columns` has to be there, so that a
+// misspelled heading can't pass for "no limit". Other columns are ignored.
+pub fn each_row(file: [u8], columns: [Str], handle: fn(Row) fails Refusal) {
   garbled = first_garbled_line(file)
   read_rows(file.utf8_lossy(), columns, handle) catch e {
     mistake = match e {
@@ -44,7 +39,7 @@ fn runs_on(line: Size) -> Mistake {
   Mistake { line, message: "this row runs on into another, so check its quotation marks" }
 }
 
-fn read_rows(text: Str, columns: [Str], handle: fn(Row) fails Mistake) {
+fn read_rows(text: Str, columns: [Str], handle: fn(Row) fails Refusal) {
   lines = text.lines()
   var reader = csv.reader(text, ',')
   has_headings = next_row(edit reader, lines, width: none)
@@ -56,10 +51,11 @@ fn read_rows(text: Str, columns: [Str], handle: fn(Row) fails Mistake) {
       fail csv.ParseError { line: reader.line, kind: :wrong_cell_count }
     }
 
-    var cells = Map<Text, Text>()
-    for at, column in columns { cells[column] = contents(reader.row[places[at]]) }
+    cells = List.filled_by(columns.size, at => Cell.new(columns[at], reader.row[places[at]]))
+    if cells.all(found => found.is_blank()) { continue }
 
-    if cells.any((_, cell) => not cell.is_empty()) { handle(Row { line: reader.line, cells }) }
+    row = Row { line: reader.line, cells }
+    handle(row) catch refusal { fail Mistake { line: row.line, message: refusal.message } }
   }
 }
 
@@ -105,76 +101,7 @@ fn find_column(headings: [Text], column: Str, line: Size) -> Size {
     else fail Mistake { line, message: "there's no column named {column}" }
 }
 
-// A cell that stands alone, to be read by the same rules as a file's.
-pub fn Row.of_cell(column: Str, cell: Str) -> Row {
-  Row { line: 1, cells: Map.of_pairs([("{column}", contents(cell))]) }
-}
-
-pub fn Row.mistake(self, take message: Text) -> Mistake { Mistake { line: @line, message } }
-
-pub fn Row.text(self, column: Str) -> Str {
-  @cells.get(column) else panic("only the columns that were asked for are read")
-}
-
-pub fn Row.filled_text(self, column: Str) -> Str {
-  if @text(column).is_empty() { fail @mistake("{column} is blank") }
-  @text(column)
-}
-
-// Accepts only digits, with up to two after a point. Where thousands are marked with a point, 1.500
-// means 1500, so it mustn't be read as 1.50.
-fn is_plain_number(cell: Str) -> Bool {
-  (whole, fraction) = cell.cut('.')
-  is_digits(whole) and (fraction is none or fraction is some(d) and d.size <= 2 and is_digits(d))
-}
-
-fn is_digits(text: Str) -> Bool {
-  not text.is_empty() and text.bytes.all(byte => byte.is_digit())
-}
-
-pub fn Row.amount(self, column: Str) -> Amount {
-  cell = @filled_text(column)
-  if not is_plain_number(cell) {
-    fail @mistake("{column} is \"{cell}\", but has to be an amount such as 1200 or 1200.50")
-  }
-
-  if Money.read(cell) is some(number) and Amount.of(number) is some(amount) { return amount }
-  fail @mistake("{column} is over {max_amount.text().with_commas()}")
-}
-
-pub fn Row.optional_amount(self, column: Str) -> Amount? {
-  if @text(column).is_empty() { none } else { @amount(column) }
-}
-
-// A blank cell is 0. The % sign is needed only between 0 and 1, since a spreadsheet may export 20%
-// as 0.2.
-pub fn Row.percent(self, column: Str) -> Percent {
-  claim if succeeds { result == 0 or result >= 1 or @text(column).ends_with("%") }
-
-  cell = @text(column)
-  if cell.is_empty() { return 0 }
-
-  digits = cell.trim_suffix("%")
-  if is_plain_number(digits)
-      and Hundredths.read(digits) is some(number)
-      and Percent.of(number) is some(percent)
-      and (cell.ends_with("%") or not (0 < percent < 1)) {
-    return percent
-  }
-
-  if is_fraction(cell) {
-    fail @mistake(
-      "{column} is \"{cell}\", which may be a fraction, so write the percentage with a % sign"
-    )
-  }
-
-  fail @mistake("{column} is \"{cell}\", but has to be from 0 to 100, with at most two decimals")
-}
-
-// True of a bare number between 0 and 1 with any number of decimals, such as 0.125 for 12.5%.
-fn is_fraction(cell: Str) -> Bool {
-  (whole, some(decimals)) = cell.cut('.') else return false
-  whole.bytes.all(byte => byte == '0')
-    and is_digits(decimals)
-    and decimals.bytes.any(byte => byte != '0')
+pub fn Row.cell(self, column: Str) -> read Cell {
+  @cells.first_where(found => found.column == column)
+    else panic("only the columns that were asked for are read")
 }

@@ -1,7 +1,7 @@
 // The six terms of a policy that an insurer can change, and their values.
+import ./cell { Cell }
 import ./money { Amount, Percent }
 import ./policy { Policy, is_limit_as_high }
-import ./sheet { Row }
 
 // Each is named as its column in the file is.
 pub table Term      | title: Str {
@@ -77,18 +77,18 @@ pub fn Value.applied_to(self, take offer: Policy) -> Policy {
   }
 }
 
-pub fn Term.read(self, row: Row) -> Value {
+pub fn Term.read(self, given: Cell) -> Value {
   claim if succeeds { result.term() == self }
 
   match self {
-    :premium => :premium(row.amount(@name))
-    :claim_deductible => :claim_deductible(row.optional_amount(@name) else 0)
-    :yearly_deductible => :yearly_deductible(row.optional_amount(@name) else 0)
-    :customer_percent => :customer_percent(row.percent(@name))
-    :claim_limit => :claim_limit(row.optional_amount(@name))
-    :yearly_limit => :yearly_limit(row.optional_amount(@name))
+    :premium => :premium(given.amount())
+    :claim_deductible => :claim_deductible(given.optional_amount() else 0)
+    :yearly_deductible => :yearly_deductible(given.optional_amount() else 0)
+    :customer_percent => :customer_percent(given.percent())
+    :claim_limit => :claim_limit(given.optional_amount())
+    :yearly_limit => :yearly_limit(given.optional_amount())
   }
 }
 
 // Reads what was typed as if it were this term's cell in the file.
-pub fn Term.read_typed(self, typed: Str) -> Value { @read(Row.of_cell(@name, typed)) }
+pub fn Term.read_typed(self, typed: Str) -> Value { @read(Cell.new(@name, typed)) }

@@ -23,8 +23,8 @@ test "a typed value is read, or refused, just as its cell in the file is" {
   cells = Term.all.map(other => if other == chosen { "{typed}" } else { "7" })
   row = "A,,{cells[0]},fire,{cells[1..].join(",")}"
   loaded = catalog_of(row) catch BadPolicies(bad) {
-    _ = chosen.read_typed(typed) catch mistake {
-      expect mistake.message == bad.mistake.message
+    _ = chosen.read_typed(typed) catch refusal {
+      expect refusal.message == bad.mistake.message
       return
     }
 
