@@ -1,4 +1,4 @@
-// Reads the cells of a CSV file by their column's name, and says where a mistake is.
+// Reads the rows of a CSV file, finds their cells by column, and says where a mistake is.
 import csv
 import ./cell { Cell, Refusal }
 import ./naming { looks_blank, name_key }
@@ -6,6 +6,11 @@ import ./naming { looks_blank, name_key }
 pub data Mistake { line: Size, message: Text }
 
 pub type Row { line: Size, cells: List<Cell> }
+
+pub fn Row.cell(self, column: Str) -> read Cell {
+  @cells.first_where(found => found.column == column)
+    else panic("only the columns that were asked for are read")
+}
 
 // Passes on each row that isn't blank, and fails with the file's first mistake, whether that's
 // found here or is a row that `handle` refuses. Every one of `columns` has to be there, so that a
@@ -15,12 +20,14 @@ pub fn each_row(file: [u8], columns: [Str], handle: fn(Row) fails Refusal) {
   read_rows(file.utf8_lossy(), columns, handle) catch e {
     mistake = match e {
       csv.ParseError(bad) => Mistake { line: bad.line, message: "{bad.kind.message()}" }
+      RunOn(row) => runs_on(row.line)
       Mistake(found) => found
     }
 
     // A bad byte is the likely cause of any other mistake on its line, but not of a run-on row.
     line = garbled else fail mistake
-    fail if line > mistake.line or mistake == runs_on(line) { mistake } else { not_utf8(line) }
+    is_byte_first = line < mistake.line or line == mistake.line and e is not RunOn(_)
+    fail if is_byte_first { not_utf8(line) } else { mistake }
   }
 
   if garbled is some(line) { fail not_utf8(line) }
@@ -42,54 +49,26 @@ fn runs_on(line: Size) -> Mistake {
 fn read_rows(text: Str, columns: [Str], handle: fn(Row) fails Refusal) {
   lines = text.lines()
   var reader = csv.reader(text, ',')
-  has_headings = next_row(edit reader, lines, width: none)
-  headings = if has_headings { reader.row.map(name => name_key(name)) } else { List<Text>() }
+  headings = read_headings(edit reader, lines)
   places = columns.map(column => find_column(headings, column, reader.line))
 
-  while next_row(edit reader, lines, width: headings.size) {
-    if reader.row.size != headings.size {
-      fail csv.ParseError { line: reader.line, kind: :wrong_cell_count }
-    }
-
+  while next_row(edit reader, lines) is some(raw) {
+    raw.check(width: headings.size)
     cells = List.filled_by(columns.size, at => Cell.new(columns[at], reader.row[places[at]]))
     if cells.all(found => found.is_blank()) { continue }
 
-    row = Row { line: reader.line, cells }
+    row = Row { line: raw.line, cells }
     handle(row) catch refusal { fail Mistake { line: row.line, message: refusal.message } }
   }
 }
 
-// Returns false at the end of the file. `width` is the number of cells in a whole row, or none for
-// the headings, which decide it.
-fn next_row(edit reader: csv.Reader, lines: [Str], width: Size?) -> Bool {
-  loop {
-    has_row = reader.next() catch bad {
-      // Such a row ends where it can't be read any further.
-      if width is some(cells) and is_run_on(lines[reader.line - 1..bad.line], cells) {
-        fail runs_on(reader.line)
-      }
+// Returns their keys. An empty file has none.
+fn read_headings(edit reader: csv.Reader, lines: [Str]) -> List<Text> {
+  raw = next_row(edit reader, lines) else return []
 
-      fail bad
-    }
-
-    if not has_row { return false }
-
-    // The reader only skips a line that's empty.
-    if not looks_blank(lines[reader.line - 1]) { break }
-  }
-
-  last_line = reader.line + reader.row.sum(cell => cell.count("\n"))
-  if is_run_on(lines[reader.line - 1..last_line], width else reader.row.size) {
-    fail runs_on(reader.line)
-  }
-
-  true
-}
-
-// CSV takes all that's between two stray quotation marks for one cell, even if it spans two rows.
-fn is_run_on(row_lines: [Str], width: Size) -> Bool {
-  [first, .., last] = row_lines else return false
-  min(first.count(","), last.count(",")) >= width - 1
+  // The headings decide how wide a row is, so they can't be checked until they've been read.
+  raw.check(width: raw.cell_count())
+  reader.row.map(name => name_key(name))
 }
 
 fn find_column(headings: [Text], column: Str, line: Size) -> Size {
@@ -101,7 +80,55 @@ fn find_column(headings: [Text], column: Str, line: Size) -> Size {
     else fail Mistake { line, message: "there's no column named {column}" }
 }
 
-pub fn Row.cell(self, column: Str) -> read Cell {
-  @cells.first_where(found => found.column == column)
-    else panic("only the columns that were asked for are read")
+// What the CSV reader took for one row, which starts at `line`. If a quotation mark stopped the
+// reader, `lines` ends where it stopped.
+type RawRow { line: Size, lines: [Str], outcome: Outcome }
+type Outcome = cells(count: Size) | stopped(csv.ParseError)
+
+// Returns none at the end of the file. The row's cells are left in the reader.
+fn next_row(edit reader: csv.Reader, lines: [Str]) -> RawRow? {
+  loop {
+    has_row = reader.next() catch bad {
+      return RawRow {
+        line: reader.line,
+        lines: lines[reader.line - 1..bad.line],
+        outcome: :stopped(bad),
+      }
+    }
+
+    if not has_row { return none }
+
+    // The reader only skips a line that's empty.
+    if not looks_blank(lines[reader.line - 1]) { break }
+  }
+
+  last_line = reader.line + reader.row.sum(text => text.count("\n"))
+  RawRow {
+    line: reader.line,
+    lines: lines[reader.line - 1..last_line],
+    outcome: :cells(reader.row.size),
+  }
+}
+
+// Fails if the reader was stopped.
+fn RawRow.cell_count(self) -> Size {
+  match @outcome {
+    :cells(count) => count
+    :stopped(bad) => fail bad
+  }
+}
+
+type RunOn { line: Size }
+
+// Fails unless this is one row of `width` cells. Running on is reported first, since it can be the
+// cause of the other faults.
+fn RawRow.check(self, width: Size) {
+  if is_run_on(@lines, width) { fail RunOn { line: @line } }
+  if @cell_count() != width { fail csv.ParseError { line: @line, kind: :wrong_cell_count } }
+}
+
+// CSV takes all that's between two stray quotation marks for one cell, even if it spans two rows.
+fn is_run_on(row_lines: [Str], width: Size) -> Bool {
+  [first, .., last] = row_lines else return false
+  min(first.count(","), last.count(",")) >= width - 1
 }
