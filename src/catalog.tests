@@ -1,4 +1,6 @@
 import unicode
+import ./driver { after }
+import ./samples
 
 const one_policy = "Basic,Acme,100,fire,,,,,"
 const one_claim = "Bad,Shed,fire,50"
@@ -161,6 +163,12 @@ test "a row that runs on is reported ahead of any mistake in its cells, and afte
   expect mistake_in(one_policy, "{one_claim}\n{first}\n{last}")
     == "claims 3: this row runs on into another, so check its quotation marks"
   expect mistake_in(one_policy, "{each(bad_claims)}\n{first}\n{last}").starts_with("claims 2: ")
+}
+
+test "a cell of two lines loads, if one of them has too few commas to be a row" {
+  screen = after("", samples.edited("Checkup", "\"Exam, shots, tags,\nand nails\"")).text
+  expect screen.contains("Typical year: 4 claims")
+  expect screen.contains("1 Everyday Northpaw 420.00 211.15 631.15")
 }
 
 test "headings that run on over every row leave nothing to load" {

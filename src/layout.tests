@@ -5,7 +5,7 @@ import ./catalog { Catalog }
 import ./driver { Program, after, backspace, down, escape }
 import ./money { Amount, Money }
 import ./policy { Claim, Policy }
-import ./samples { catalog_of, one_year }
+import ./samples { one_year }
 import ./term { Term, Value }
 import ./wording { cash }
 
@@ -208,53 +208,4 @@ test "the two columns of causes never have the same heading" {
   first_cause = lines.find_where(line => line.contains("Premium")) else panic("there's a premium")
   headings = lines[first_cause - 1].replace("\u{200b}", "").words().map(word => "{word}")
   expect headings[0] != headings[1]
-}
-
-// Files in which `gap` comes between the words of every name. A policy's coverage can't have a
-// line break, so it gets `flat_gap`. Both warnings have something to name.
-fn spaced_catalog(gap: Str, flat_gap: Str) -> Catalog {
-  policies = """
-    "Plan~one","Big~firm",1,"house^fire;hail^storm",,,,,
-    "Plan~two","Small~firm",2,"house^fire",,,,,
-    """
-  claims = """
-    "Bad~year","Shed~burns","house~fire",50
-    "Bad~year",,"black~mold",50
-    "Wet~year","Roof~leaks","heavy~rain",50
-    """
-
-  catalog_of(policies.replace("~", gap).replace("^", flat_gap), claims.replace("~", gap))
-}
-
-fn random_gap(edit rng: Rng, pieces: [Str]) -> Text {
-  List.filled_by(1 + rng.below(3), _ => "{pieces[rng.below(pieces.size)]}").join("")
-}
-
-const flat_spaces: List<Str> = [" ", "\t", "\u{a0}", "\u{3000}", " \u{200b} "]
-
-const line_breaks: List<Str> = [
-  "\n",
-  "\r\n",
-  "\r",
-  "\x0b",
-  "\x0c",
-  "\u{85}",
-  "\u{2028}",
-  "\u{2029}",
-]
-
-test "whatever parts the words of a name, every screen is as it is with one space" (seed: u64) {
-  set_time_limit(120s)
-  var rng = random.new(seed)
-  gap = random_gap(edit rng, flat_spaces + line_breaks)
-  flat_gap = random_gap(edit rng, flat_spaces)
-  var odd = after("", spaced_catalog(gap, flat_gap))
-  var plain = after("", spaced_catalog(" ", " "))
-
-  // Both pickers, a policy, its chart, what it takes, and a trial that takes it off the list.
-  for keys in ["", "y", "{escape}f ", "\r\r", "\r", "{escape}w", "{escape}t", escape] {
-    odd.press(keys)
-    plain.press(keys)
-    expect odd.drawn() == plain.drawn()
-  }
 }

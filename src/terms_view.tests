@@ -188,6 +188,10 @@ test "a blank limit is no limit" {
   expect program.shows("One big accident 1,432.00 3 +472.00")
 }
 
+test "a tried limit that only looks filled is no limit" {
+  expect after("w{end}\r\u{200b}\r").text.contains("Yearly limit no limit (loaded 2,000.00)")
+}
+
 test "a field takes every letter, stays on its term, and can be mended with Backspace" {
   var program = after("{try_essential}\r\t{down}5uyqw\r")
   expect program.shows("Yearly deductible to try: 5uyqw") and program.top() == essential_line

@@ -181,38 +181,3 @@ test "the only listed policy can lose the ticked coverage, which can then be unt
   program.press("f \r")
   expect program.selection == "1 A 1.00 5.00 6.00 cheapest"
 }
-
-// Per Visit is third, Per Visit Plus is then fifth, and Everyday is first throughout.
-const three_trials = "{down}{down}\rt{escape}{home}{down.repeat(4)}\rt{escape}{home}\rt"
-
-// Selects the policy with this name in the ranking.
-fn Program.select(edit self, name: Str) {
-  @press(home)
-  for _ in 0..9 {
-    if @selection.contains(name) { return }
-    @press(down)
-  }
-
-  panic("it isn't listed")
-}
-
-test "the open policy is named first if the trials don't all fit" {
-  program = after("{three_trials}{each("", "\r", "w")}")
-  expect program.top()
-    == "Trying other terms for: Everyday (Northpaw), Per Visit (Fetchwell) and 1 more"
-}
-
-test "so is the selected one, if it's on trial, and the file's order comes back if they fit" {
-  (selected, names) = each(
-    ("Per Visit Plus", "Per Visit Plus (Fetchwell) and 2 more"),
-    ("Premier", "Per Visit (Fetchwell) and 2 more"),
-  )
-
-  var program = after("{three_trials}{escape}")
-  program.select(selected)
-  expect program.top() == "Trying other terms for: {names}"
-
-  program.resize((120, 24))
-  expect program.top()
-    == "Trying other terms for: Per Visit (Fetchwell), Per Visit Plus (Fetchwell), Everyday (Northpaw)"
-}

@@ -1,7 +1,7 @@
 // The line at the top, when the names of the policies on trial are many or long.
 import random { Rng }
 import extra/tui
-import ./driver { Program, after, escape }
+import ./driver { Program, after, down, escape, home }
 import ./policy { Policy }
 import ./samples { fire, one_year }
 
@@ -75,4 +75,39 @@ test "a very narrow line keeps the start of the open policy's name" {
 test "a large count isn't cut short" {
   names = List.filled(1500, "Plan ".repeat(20))
   expect fitted(names, none, 30) == "Plan Plan Plan… and 1,499 more"
+}
+
+// Per Visit is third, Per Visit Plus is then fifth, and Everyday is first throughout.
+const three_trials = "{down}{down}\rt{escape}{home}{down.repeat(4)}\rt{escape}{home}\rt"
+
+// Selects the policy with this name in the ranking.
+fn Program.select(edit self, name: Str) {
+  @press(home)
+  for _ in 0..9 {
+    if @selection.contains(name) { return }
+    @press(down)
+  }
+
+  panic("it isn't listed")
+}
+
+test "the open policy is named first if the trials don't all fit" {
+  program = after("{three_trials}{each("", "\r", "w")}")
+  expect program.top()
+    == "Trying other terms for: Everyday (Northpaw), Per Visit (Fetchwell) and 1 more"
+}
+
+test "so is the selected one, if it's on trial, and the file's order comes back if they fit" {
+  (selected, names) = each(
+    ("Per Visit Plus", "Per Visit Plus (Fetchwell) and 2 more"),
+    ("Premier", "Per Visit (Fetchwell) and 2 more"),
+  )
+
+  var program = after("{three_trials}{escape}")
+  program.select(selected)
+  expect program.top() == "Trying other terms for: {names}"
+
+  program.resize((120, 24))
+  expect program.top()
+    == "Trying other terms for: Per Visit (Fetchwell), Per Visit Plus (Fetchwell), Everyday (Northpaw)"
 }

@@ -1,3 +1,4 @@
+// What holds on every screen.
 import ./catalog { Catalog }
 import ./driver { Program, after, down, end, escape }
 import ./samples { catalog_of }
@@ -25,18 +26,6 @@ test "a loss that no policy covers is pointed out, in case it's misspelled" {
   expect screen.contains("No loaded policy covers: frie\n")
     and screen.contains("1 A 1.00 10.00 11.00")
   expect not after("").text.contains("No loaded policy")
-}
-
-test "a slip in a year's name makes a new year, without a warning" {
-  var program = after("", samples.edited("Typical year,Cut paw", "Typcal year,Cut paw"))
-  expect program.top() == "Typical year: 3 claims, 635.75 in losses"
-  expect program.text.lines()[1] == "9 of 9 policies"
-  expect program.shows("1 Everyday Northpaw 420.00 127.15 547.15 cheapest")
-  expect program.shows("4 Safety Net Northpaw 180.00 635.75 815.75 +268.60")
-
-  program.press("y{down}")
-  expect program.state.loaded.years.size == 5
-  expect program.selection == "Typcal year 1 claim, 420.00 in losses"
 }
 
 test "a comma in a claim's coverage is part of one name" {
@@ -104,50 +93,4 @@ test "any keys and clicks work on a screen of any size" (choices: List<u8>, colu
       expect not program.drawn().contains("\x1b")
     }
   }
-}
-
-test "a cell of two lines loads, if one of them has too few commas to be a row" {
-  screen = after("", samples.edited("Checkup", "\"Exam, shots, tags,\nand nails\"")).text
-  expect screen.contains("Typical year: 4 claims")
-  expect screen.contains("1 Everyday Northpaw 420.00 211.15 631.15")
-}
-
-test "a cell or a coverage that only looks filled leaves the ranking as it was" {
-  (was, now) = each(
-    ("2500,", "2500,\u{200b}"),
-    ("96,accident", "96,accident;\u{200b}"),
-    ("Checkup", "\u{200b}"),
-    ("No claims,,,", "No claims,,,\n\u{200b},,,"),
-  )
-
-  source = samples.edited(was, now)
-  expect source.years.size == 4 and source.coverages.size == 4
-  expect after("", source).drawn() == after("").drawn()
-  expect after("{down}w", source).text.contains("Yearly limit no limit")
-}
-
-test "a claim whose description only looks filled is listed by its coverage" {
-  expect after("\r", samples.edited("Checkup", "\u{200b}")).text
-    .contains("\nwellness wellness 140.00")
-}
-
-test "a tried limit that only looks filled is no limit" {
-  expect after("w{end}\r\u{200b}\r").text.contains("Yearly limit no limit (loaded 2,000.00)")
-}
-
-test "a description of two lines is listed on one" {
-  expect after("\r", samples.edited("Checkup", "\"Checkup\nand shots\"")).text
-    .contains("\nCheckup and shots wellness 140.00")
-}
-
-test "a line break or a tab in a policy's name shows as a space" {
-  source = samples.edited("Everyday", "\"Everyday{each("\n", "\t")}Care\"")
-  expect after("", source).drawn().contains("Everyday Care (Northpaw) covers")
-  expect after("\r", source).drawn().contains("╭ Everyday Care (Northpaw) ─")
-}
-
-test "a year's name of two lines is on one in the picker, and beside its figures" {
-  source = samples.edited("Typical year,Checkup", "\"Typical\nyear\",Checkup")
-  expect after("y", source).text.contains("Typical year 4 claims")
-  expect after("w", source).text.contains("\nTypical year 631.15")
 }

@@ -1,5 +1,8 @@
-// Checks the whole way from the files' text to the ranking and the chart against a plain model,
-// which is written from the spec and calls none of the program's code.
+// A second model, which hands each claim out a cent at a time. It checks the whole way from the
+// files' text to the ranking and the chart. It's written from the spec, and its prices call none of
+// the program's code and none of model.tests, so that one slip can't be in two of them.
+import ./app { App }
+import ./catalog { Catalog }
 
 // With so few values, ties and exhausted limits are common.
 type Peril = fire | flood
