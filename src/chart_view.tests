@@ -1,5 +1,7 @@
 import ./catalog { Catalog }
-import ./driver { after, down, end, escape, left, right }
+import ./driver { after, down, end, escape, left, right, up }
+import ./expected { Visit }
+import ./model { Loss, Plan }
 import ./samples { catalog_of }
 
 // Lean costs 100 and the loss, up to 600. Capped costs 300, and whatever is over 2,000.
@@ -151,4 +153,75 @@ test "on a chart, only a win is green, a tie is yellow and a loss is red" {
   expect program.words_in(:yellow)
     == ["200.00 200.00 Tie of 2: Capped, Lean", "2,300.00 2,300.00 Tie of 2: Capped, Lean"]
   expect program.words_in(:red) == ["At 2,400.00: costs 700.00, rank 2, 100.00 more than Lean"]
+}
+
+test "a long table of ranges scrolls to every one of them" {
+  // Each costs more than the last and shares less, so each has its turn as the loss grows.
+  plans = List.filled_by(5, n => Plan {
+    name: "P{n}",
+    covers: [:fire],
+    premium: n * n * 100_00,
+    claim_deductible: 0,
+    yearly_deductible: 0,
+    share: 100_00 - n * 25_00,
+    claim_limit: none,
+    yearly_limit: none,
+  })
+
+  visit = Visit { plans, years: [[Loss { peril: :fire, cents: 1500_00 }]] }
+  var program = visit.start(), window = visit.first_window()
+  expect visit.stretches(window).size == 9
+  program.press("\r\r")
+  visit.check_chart(window, program)
+  for (key, by) in [(down, 1), (up, -1), (down, 1)] {
+    for _ in 0..9 {
+      visit.jump(edit window, by)
+      program.press(key)
+      visit.check_chart(window, program)
+    }
+  }
+
+  // The table gets shorter while it's scrolled to its end.
+  for _ in 0..6 {
+    window.zoom_out()
+    program.press("-")
+    visit.check_chart(window, program)
+  }
+}
+
+test "a chart's summary agrees with the ranking, wherever the claim falls between two steps" {
+  bare = Plan {
+    name: "",
+    covers: [:fire],
+    premium: 0,
+    claim_deductible: 0,
+    yearly_deductible: 0,
+    share: 0,
+    claim_limit: none,
+    yearly_limit: none,
+  }
+
+  // P1 starts to win after 200, and loses, ties or wins at 2,000.
+  plans: List<Plan> = [
+    Plan { ..bare, name: "P0", premium: 100_00, yearly_deductible: 500_00 },
+    Plan { ..bare, name: "P1", premium: 300_00, yearly_limit: each(1500_00, 1700_00, 1900_00) },
+    Plan { ..bare, name: "P2", premium: 150_00, yearly_deductible: 50_000_00 },
+  ]
+
+  loss = Loss { peril: :fire, cents: each(0..=10) * 200_00 }
+  visit = Visit { plans, years: [[loss]], row: each(0..3) }
+  var program = visit.start(), window = visit.first_window()
+  program.press("{down.repeat(visit.row)}\r\r")
+  visit.check_chart(window, program)
+
+  // Steps of 2,000 pass over the claim.
+  var keys = ""
+  while window.step < 2000_00 {
+    window.zoom_out()
+    keys.add("-")
+  }
+
+  expect window.step == 2000_00
+  program.press(keys)
+  visit.check_chart(window, program)
 }

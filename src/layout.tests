@@ -1,5 +1,5 @@
 // Checks that an 80 by 24 terminal shows what matters in full, however long the names and amounts
-// are. Whether those amounts are right is for screens.tests.
+// are. Whether those amounts are right is for walks.tests.
 import random { Rng }
 import ./catalog { Catalog }
 import ./driver { Program, after, backspace, down, escape }
