@@ -22,8 +22,6 @@ pub data Visit {
   // The name of the open plan, while it lacks a ticked peril.
   unlisted: Text? = none,
   loss: Int = 0,
-  has_trials: Bool = false,
-  has_switches: Bool = false,
 }
 
 // The screen is large enough for any amount.
@@ -85,8 +83,9 @@ fn Visit.unknown_perils(self, has_every_year: Bool) -> List<Text> {
   names
 }
 
-// Only the ranking names any unneeded coverages.
-fn Visit.check_heading(self, program: Program, unneeded: [Peril] = []) {
+type Screen = ranking | policy | chart | terms
+
+fn Visit.check_heading(self, screen: Screen, program: Program) {
   lost = cash(@losses().sum(loss => loss.cents))
   var lines: List<Text> = [
     match @losses().size {
@@ -107,13 +106,14 @@ fn Visit.check_heading(self, program: Program, unneeded: [Peril] = []) {
     lines.push("Must cover: {@ticked.map(peril => peril.name).join(", ")}")
   }
 
-  unknown = @unknown_perils(has_every_year: program.text.contains("vs. best rival"))
+  unknown = @unknown_perils(has_every_year: screen is :terms)
   if unknown.is_empty() {
     expect not program.text.contains("No loaded policy")
   } else {
     lines.push("No loaded policy covers: {unknown.join(", ")}")
   }
 
+  unneeded: List<Peril> = if screen is :ranking { model.unneeded(@in_file(), @years) } else { [] }
   if unneeded.is_empty() {
     expect not program.text.contains("No sample claim")
   } else {
@@ -124,7 +124,7 @@ fn Visit.check_heading(self, program: Program, unneeded: [Peril] = []) {
 }
 
 pub fn Visit.check_ranking(self, program: Program) {
-  @check_heading(program, model.unneeded(@in_file(), @years))
+  @check_heading(:ranking, program)
   listed = @listed()
   title = "{listed.size} of {@plans.size} policies"
   if listed.is_empty() {
@@ -163,7 +163,7 @@ fn causes(plan: Plan, losses: [Loss]) -> List<(Text, Int)> {
 }
 
 pub fn Visit.check_policy(self, program: Program) {
-  @check_heading(program)
+  @check_heading(:policy, program)
   listed = @listed()
   costs = listed.map(plan => plan.cost(@losses()))
   opened = @plans[@open_at()]
@@ -248,7 +248,7 @@ const term_titles: [Str] = [
 ]
 
 pub fn Visit.check_terms(self, selected: Int, program: Program) {
-  @check_heading(program)
+  @check_heading(:terms, program)
   listed = @listed()
   plan = listed[@row]
   rows = List.filled_by(6, row => {
@@ -317,7 +317,7 @@ pub fn Visit.jump(self, edit window: Window, by: Int) {
 }
 
 pub fn Visit.check_chart(self, window: Window, program: Program) {
-  @check_heading(program)
+  @check_heading(:chart, program)
   listed = @listed()
   across = @costs_across(window)
   gaps = across.map(costs => costs[@row] - costs[rival_of(@row, costs)])

@@ -133,138 +133,155 @@ fn Visit.switch_peril(edit self) -> Text {
   "t"
 }
 
+// The model's visit and the program, which get the same keys.
+type Walk {
+  rng: Rng,
+  visit: Visit,
+  program: Program,
+  has_trials: Bool = false,
+  has_switches: Bool = false,
+  // On a chart, where only the table of ranges can have one.
+  has_seen_scroll_bar: Bool = false,
+}
+
 // It ends on the screen that it came from. The trials that it leaves are checked on the others too.
-fn browse_terms(edit rng: Rng, edit visit: Visit, edit program: Program) {
+fn Walk.browse_terms(edit self) {
   var selected = 0
-  program.press("w")
-  visit.check_terms(selected, program)
+  @program.press("w")
+  @visit.check_terms(selected, @program)
   for _ in 0..5 {
-    keys = match rng.below(8) {
-      0 => visit.pick_year(edit rng)
-      1 => visit.undo_while_open()
+    keys = match @rng.below(8) {
+      0 => @visit.pick_year(edit @rng)
+      1 => @visit.undo_while_open()
       else => {
-        selected = rng.below(6)
-        "{home}{down.repeat(selected)}{visit.try_term(edit rng, selected)}"
+        selected = @rng.below(6)
+        "{home}{down.repeat(selected)}{@visit.try_term(edit @rng, selected)}"
       }
     }
 
-    program.press(keys)
-    if not visit.has_rival() { return }
-    visit.check_terms(selected, program)
+    @program.press(keys)
+    if not @visit.has_rival() { return }
+    @visit.check_terms(selected, @program)
   }
 
-  program.press(escape)
+  @program.press(escape)
 }
 
-fn browse_ranking(edit rng: Rng, edit visit: Visit, edit program: Program) {
+fn Walk.browse_ranking(edit self) {
   for _ in 0..3 {
-    keys = match rng.below(5) {
-      0 => visit.pick_year(edit rng)
-      1 | 2 => visit.tick(edit rng)
-      else => move_in_list(edit rng, edit visit.row, visit.listed().size)
+    keys = match @rng.below(5) {
+      0 => @visit.pick_year(edit @rng)
+      1 | 2 => @visit.tick(edit @rng)
+      else => move_in_list(edit @rng, edit @visit.row, @visit.listed().size)
     }
 
-    program.press(keys)
-    visit.check_ranking(program)
+    @program.press(keys)
+    @visit.check_ranking(@program)
   }
 
-  if visit.has_trials and rng.below(4) == 0 {
-    keys = visit.undo()
-    program.press(keys)
-    visit.check_ranking(program)
+  if @has_trials and @rng.below(4) == 0 {
+    keys = @visit.undo()
+    @program.press(keys)
+    @visit.check_ranking(@program)
   }
 
-  if visit.has_trials and visit.listed().size >= 2 and rng.below(2) == 0 {
-    browse_terms(edit rng, edit visit, edit program)
-    visit.unlisted = none
-    visit.check_ranking(program)
+  if @has_trials and @visit.listed().size >= 2 and @rng.below(2) == 0 {
+    @browse_terms()
+    @visit.unlisted = none
+    @visit.check_ranking(@program)
   }
 
-  program.press("\r")
-  if visit.listed().is_empty() { return visit.check_ranking(program) }
+  @program.press("\r")
+  if @visit.listed().is_empty() { return @visit.check_ranking(@program) }
 
-  visit.check_policy(program)
-  browse_policy(edit rng, edit visit, edit program)
-  visit.unlisted = none
-  program.press(escape)
-  visit.check_ranking(program)
+  @visit.check_policy(@program)
+  @browse_policy()
+  @visit.unlisted = none
+  @program.press(escape)
+  @visit.check_ranking(@program)
 }
 
-fn browse_policy(edit rng: Rng, edit visit: Visit, edit program: Program) {
+fn Walk.browse_policy(edit self) {
   for _ in 0..2 {
-    keys = match rng.below(4) {
-      0 => visit.pick_year(edit rng)
-      else => move_in_list(edit rng, edit visit.loss, visit.losses().size)
+    keys = match @rng.below(4) {
+      0 => @visit.pick_year(edit @rng)
+      else => move_in_list(edit @rng, edit @visit.loss, @visit.losses().size)
     }
 
-    program.press(keys)
-    visit.check_policy(program)
+    @program.press(keys)
+    @visit.check_policy(@program)
   }
 
-  if visit.has_switches { browse_switches(edit rng, edit visit, edit program) }
+  if @has_switches { @browse_switches() }
 
-  if visit.has_trials and visit.has_rival() and rng.below(4) == 0 {
-    browse_terms(edit rng, edit visit, edit program)
-    visit.check_policy(program)
+  if @has_trials and @visit.has_rival() and @rng.below(4) == 0 {
+    @browse_terms()
+    @visit.check_policy(@program)
   }
 
-  program.press("\r")
-  if not visit.has_rival() or visit.losses().is_empty() { return visit.check_policy(program) }
+  @program.press("\r")
+  if not @visit.has_rival() or @visit.losses().is_empty() { return @visit.check_policy(@program) }
 
-  var window = visit.first_window()
-  visit.check_chart(window, program)
+  var window = @visit.first_window()
+  @check_chart(window)
   for _ in 0..5 {
-    keys = visit.change_chart(edit rng, edit window)
-    program.press(keys)
-    visit.check_chart(window, program)
+    keys = @visit.change_chart(edit @rng, edit window)
+    @program.press(keys)
+    @check_chart(window)
   }
 
-  program.press(escape)
-  visit.check_policy(program)
+  @program.press(escape)
+  @visit.check_policy(@program)
 }
 
-fn browse_switches(edit rng: Rng, edit visit: Visit, edit program: Program) {
+fn Walk.check_chart(edit self, window: Window) {
+  @visit.check_chart(window, @program)
+  if @program.drawn().contains("┃") { @has_seen_scroll_bar = true }
+}
+
+fn Walk.browse_switches(edit self) {
   for _ in 0..6 {
-    keys = match rng.below(12) {
-      0 => visit.pick_year(edit rng)
-      1 => visit.undo_while_open()
-      2..=5 => move_in_list(edit rng, edit visit.loss, visit.losses().size)
-      else => if visit.losses().is_empty() { "t" } else { visit.switch_peril() }
+    keys = match @rng.below(12) {
+      0 => @visit.pick_year(edit @rng)
+      1 => @visit.undo_while_open()
+      2..=5 => move_in_list(edit @rng, edit @visit.loss, @visit.losses().size)
+      else => if @visit.losses().is_empty() { "t" } else { @visit.switch_peril() }
     }
 
-    program.press(keys)
-    visit.check_policy(program)
+    @program.press(keys)
+    @visit.check_policy(@program)
   }
 }
 
-fn browse(seed: u64, has_trials: Bool = false, has_switches: Bool = false) {
-  var rng = random.new(seed), visit = Visit { ..random_visit(edit rng), has_trials, has_switches }
-  var program = visit.start()
-  visit.check_ranking(program)
-  for _ in 0..3 { browse_ranking(edit rng, edit visit, edit program) }
+fn browse(seed: u64, has_trials: Bool = false, has_switches: Bool = false) -> Walk {
+  var rng = random.new(seed)
+  visit = random_visit(edit rng)
+  var walk = Walk { rng, visit, program: visit.start(), has_trials, has_switches }
+  visit.check_ranking(walk.program)
+  for _ in 0..3 { walk.browse_ranking() }
+  walk
 }
 
 test "every screen agrees with the model" (seed: u64) {
   set_time_limit(120s)
-  browse(seed)
+  _ = browse(seed)
 }
 
 test "every screen agrees with the model while other terms are tried" (seed: u64) {
   set_time_limit(120s)
-  browse(seed, has_trials: true)
+  _ = browse(seed, has_trials: true)
 }
 
 test "every screen agrees with the model while coverages are switched too" (seed: u64) {
   set_time_limit(120s)
-  browse(seed, has_trials: true, has_switches: true)
+  _ = browse(seed, has_trials: true, has_switches: true)
 }
 
 // The visits above seldom leave two coverages unneeded, so they say little about the order.
 test "with few claims, the unneeded coverages are in the model's order" (seed: u64) {
   var rng = random.new(seed), visit = random_visit(edit rng)
   visit.years.remove_range(0, 1 + rng.below(2))
-  var program = visit.start()
-  visit.check_ranking(program)
+  visit.check_ranking(visit.start())
 }
 
 // Nor do they often have a loss that no plan covers.
@@ -276,10 +293,12 @@ test "with few coverages, each screen warns of all the years that it shows" (see
     Loss { peril: pick(edit rng, Peril.all), cents: 100_00 }
   }))
 
-  var program = visit.start()
-  browse_terms(edit rng, edit visit, edit program)
-  visit.check_ranking(program)
+  var walk = Walk { rng, visit, program: visit.start() }
+  walk.browse_terms()
+  walk.visit.check_ranking(walk.program)
 }
 
 // Few seeds make a table that's too long to fit.
-test "a visit in which the table of ranges has a scroll bar" { browse(139) }
+test "a visit in which the table of ranges has a scroll bar" {
+  expect browse(139).has_seen_scroll_bar
+}
