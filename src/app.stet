@@ -5,6 +5,7 @@ import ./listing { Listing }
 import ./outlook { Outlook }
 import ./term { Term, Value }
 import ./trial
+import ./warnings { Warnings }
 
 // Every screen but the ranking is about the selected policy.
 pub type Screen = ranking | policy | chart(Chart) | terms(TermsScreen)
@@ -31,8 +32,7 @@ pub type App {
   pub readonly listing: Frozen<Listing>,
   // The positions of the policies that have any of those.
   pub readonly on_trial: List<Size> = [],
-  // These depend on the files alone, so they're found just once.
-  pub readonly unneeded_coverages: Frozen<List<Text>>,
+  pub readonly warnings: Frozen<Warnings>,
   // A position in the list of all policies, or none on an empty ranking. Only a policy's own
   // screen stays on one that isn't listed, which it does after a trial takes that off the list.
   pub readonly selected: Size? = none,
@@ -42,6 +42,8 @@ pub type App {
   pub picker: Picker? = none,
 }
   claim @listing.catalog.years == @loaded.years and @listing.catalog.coverages == @loaded.coverages
+  // No trial changes a warning.
+  claim @warnings.source == @loaded
   claim @listing.catalog.policies.size == @loaded.policies.size
   claim if @selected is some(at) { at < @loaded.policies.size }
   claim every at: Size {
@@ -62,10 +64,10 @@ pub type App {
 pub fn App.new(take source: Catalog) -> App {
   claim result.loaded.value == old source and result.on_trial.is_empty()
 
-  unneeded_coverages = Frozen.of(source.unneeded_coverages())
   loaded = Frozen.of(source)
   listed = Frozen.of(Listing.new(loaded, [], 0))
-  App { loaded, listing: listed, unneeded_coverages, selected: listed.rows.first()?.policy }
+  found = Frozen.of(Warnings.new(loaded))
+  App { loaded, listing: listed, warnings: found, selected: listed.rows.first()?.policy }
 }
 
 // Returns none if no policy is selected, or if the filter leaves it out.
@@ -216,7 +218,7 @@ pub fn App.switch_coverage(edit self) {
   spec needed = old @listing.year().claims[@selected_claim].coverage
   claim old @selected is some(at)
     and trial.is_switched(@listing.catalog, old @listing.catalog, at, needed)
-  claim @loaded == old @loaded and @unneeded_coverages == old @unneeded_coverages
+  claim @loaded == old @loaded and @warnings == old @warnings
   claim @listing.required == old @listing.required
     and @listing.year_index == old @listing.year_index
   claim @keeps_policy_open(old self) and @selected_claim == old @selected_claim

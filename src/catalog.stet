@@ -33,71 +33,6 @@ pub fn Catalog.read(policies_csv: [u8], claims_csv: [u8]) -> Catalog {
   Catalog { policies, coverages, years }
 }
 
-// Returns the coverages that the claims of these years need and no policy was loaded with, in the
-// order that they're met. Each has the first of those years that needs it.
-pub fn Catalog.unknown_coverages(self, years: [Size]) -> Map<Text, Size> {
-  require years.all(year => year < @years.size)
-
-  claim every name: Text {
-    result.has(name)
-      == (not @coverages.has(name)
-        and years.any(year => @years[year].claims.any(loss => loss.coverage == name)))
-  }
-
-  known = Set.of(@coverages)
-  var found = Map<Text, Size>()
-  for year in years {
-    for loss in @years[year].claims {
-      if not known.has(loss.coverage) and not found.has(loss.coverage) {
-        found[loss.coverage] = year
-      }
-    }
-  }
-
-  found
-}
-
-// Returns the coverages that some policy has and no claim in any year needs. The rarest are the
-// likeliest slips, so they come first. Equal counts keep the file's order.
-pub fn Catalog.unneeded_coverages(self) -> List<Text> {
-  claim every name: Text {
-    result.has(name)
-      == (@policies.any(offer => offer.covers.has(name))
-        and @years.all(year => year.claims.all(loss => loss.coverage != name)))
-  }
-
-  claim result.all_distinct(name => name)
-
-  needed = needed_coverages(@years)
-  counts = coverage_counts(@policies)
-  counts.keys().filter(name => not needed.has(name)).sorted_by(name => counts[name])
-}
-
-fn needed_coverages(years: [Year]) -> Set<Text> {
-  claim every name: Text {
-    result.has(name) == years.any(year => year.claims.any(loss => loss.coverage == name))
-  }
-
-  Set.of(years.flat_map(year => year.claims.map(loss => loss.coverage)))
-}
-
-// How many policies have each coverage, in the order that the coverages first appear.
-fn coverage_counts(policies: [Policy]) -> Map<Text, Int> {
-  claim every name: Text {
-    result.has(name) == policies.any(offer => offer.covers.has(name))
-  }
-
-  offered = policies.flat_map(offer => offer.covers)
-  var counts = Map<Text, Int>()
-  for at, name in offered {
-    invariant every seen: Text { counts.has(seen) == offered[..at].has(seen) }
-
-    counts.increment(name)
-  }
-
-  counts
-}
-
 // Gives each coverage the spelling that it first had, so that the rest of the program can use `==`.
 type Spellings { by_key: Map<Text, Text> = Map() }
 

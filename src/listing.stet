@@ -8,10 +8,13 @@ pub type Listing {
   pub readonly required: List<Text>,
   pub readonly year_index: Size,
   pub readonly rows: List<Standing>,
+  // Every frame asks for the selected policy's row, so that mustn't take a search.
+  row_by_policy: List<Size?>,
 }
   claim @year_index < @catalog.years.size
   claim @rows == rank(offers(@catalog.policies, @required, @catalog.years[@year_index].claims))
   claim every row in @rows { row.policy < @catalog.policies.size }
+  claim is_index(@row_by_policy, @rows) and @row_by_policy.size == @catalog.policies.size
   claim is_in_order(@rows)
   claim every a in @rows {
     every b in @rows { (a.rank < b.rank) == (a.total < b.total) }
@@ -25,7 +28,31 @@ pub fn Listing.new(
   require year_index < source.years.size
 
   rows = rank(offers(source.policies, required, source.years[year_index].claims))
-  Listing { catalog: source, required, year_index, rows }
+  row_by_policy = index_by_policy(rows, source.policies.size)
+  Listing { catalog: source, required, year_index, rows, row_by_policy }
+}
+
+// True if it has the row of each policy that's listed, and none for each of the others.
+spec fn is_index(row_by_policy: [Size?], rows: [Standing]) -> Bool {
+  every policy, found in row_by_policy {
+    match found {
+      some(row) => row < rows.size and rows[row].policy == policy
+      none => rows.all(row => row.policy != policy)
+    }
+  }
+}
+
+fn index_by_policy(rows: [Standing], policy_count: Size) -> List<Size?> {
+  claim result.size == policy_count and is_index(result, rows)
+
+  var found: List<Size?> = List.filled(policy_count, none)
+  for at, row in rows {
+    invariant found.size == policy_count and is_index(found, rows[..at])
+
+    found[row.policy] = at
+  }
+
+  found
 }
 
 pub fn Listing.year(self) -> read Year { @catalog.years[@year_index] }
@@ -43,10 +70,12 @@ pub fn Listing.policy_at(self, row: Size) -> read Policy {
 
 // `policy` is a position in the list of all policies. Returns none if the filter leaves it out.
 pub fn Listing.row_of(self, policy: Size) -> Size? {
+  require policy < @catalog.policies.size
+
   claim (result is none) == @rows.all(row => row.policy != policy)
   claim if result is some(row) { row < @rows.size and @rows[row].policy == policy }
 
-  @rows.find_where(row => row.policy == policy)
+  @row_by_policy[policy]
 }
 
 pub fn Listing.is_tied(self, row: Size) -> Bool {

@@ -7,9 +7,8 @@ import ./term { Term }
 // `gap` is the policy's cost less its best rival's.
 pub data Placing { total: Money, rank: Size, is_tied: Bool, gap: Money }
 
-// `needs` has one for each term, and `placings` one for each year. `unknown_coverages` has what
-// any of those years needs and no policy was loaded with, the chosen year's first.
-pub data Outlook { needs: List<Need>, placings: List<Placing>, unknown_coverages: Map<Text, Size> }
+// `needs` has one for each term, and `placings` one for each year.
+pub data Outlook { needs: List<Need>, placings: List<Placing> }
 
 pub fn Outlook.new(listed: Listing, own: Size) -> Outlook {
   require own < listed.rows.size and listed.rows.size >= 2
@@ -23,20 +22,11 @@ pub fn Outlook.new(listed: Listing, own: Size) -> Outlook {
     placed == placing(Listing.new(listed.catalog, listed.required, year), listed.rows[own].policy)
   }
 
-  // No year's figures come without their warning.
-  claim every name: Text {
-    result.unknown_coverages.has(name)
-      == (not listed.catalog.coverages.has(name)
-        and listed.catalog.years.any(year => year.claims.any(loss => loss.coverage == name)))
-  }
-
-  every_year: List<Size> = List.filled_by(listed.catalog.years.size, year => year)
   Outlook {
     needs: Term.all.map(varied => need.to_win(listed, own, varied)),
     placings: List.filled_by(listed.catalog.years.size, year => {
       placing(Listing.new(listed.catalog, copy listed.required, year), listed.rows[own].policy)
     }),
-    unknown_coverages: listed.catalog.unknown_coverages([listed.year_index] + every_year),
   }
 }
 

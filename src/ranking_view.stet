@@ -19,11 +19,6 @@ table Column | title: Str     | align: ui.Align {
 }
 
 pub fn show(edit state: App) {
-  // Such a coverage may be meant, but a misspelled one looks just the same.
-  if not state.unneeded_coverages.is_empty() {
-    ui.label(" No sample claim needs: {state.unneeded_coverages.join(", ")}", style: wording.losing)
-  }
-
   listed = state.listing
   loaded = listed.catalog.policies.size.with_noun("policy", "policies")
   title = "{listed.rows.size.with_commas()} of {loaded}"

@@ -1,6 +1,6 @@
 // The screen of what it takes to win, and trials, at 80 by 24.
 import ./driver { after, backspace, down, end, escape, home, up }
-import ./samples { catalog_of, claim_rows }
+import ./samples { catalog_of }
 
 test "a loser sees what to change, in whichever year is picked" {
   var program = after("{down}{down}w")
@@ -241,34 +241,4 @@ test "a long ranking scrolls to wherever a trial, or its end, moves the selected
   expect program.selection.starts_with("60 P0 99.00")
   program.press("u")
   expect program.selection.starts_with("1 P0 0.00")
-}
-
-const misspelled_surgery = claim_rows.replace("Surgery,illness", "Surgery,ilness")
-
-test "another year's figures come with a warning of a coverage that no policy has" {
-  var program = after("{down}{down}", catalog_of(claims: misspelled_surgery))
-  expect not program.text.contains("No loaded policy")
-  program.press("w")
-  expect program.shows("No loaded policy covers: ilness (in Long illness)")
-  expect program.shows("Long illness 5,868.00 5 +1,128.00")
-  program.press(escape)
-  expect not program.text.contains("No loaded policy")
-}
-
-test "that warning names the chosen year's coverages first" {
-  claims = "{misspelled_surgery}Typical year,Boarding,kennel,90\n"
-  var program = after("w", catalog_of(claims: claims))
-  expect program.shows("No loaded policy covers: kennel, ilness (in Long illness)")
-  program.press("y{down}{down}\r")
-  expect program.shows("No loaded policy covers: ilness, kennel (in Typical year)")
-  program.press(escape)
-  expect program.shows("No loaded policy covers: ilness")
-}
-
-test "that warning goes by the years that are out of view too" {
-  quiet = List.filled_by(30, n => "Quiet {n},,,\n").join("")
-  claims = "{claim_rows}{quiet}Last,,kennel,90\n"
-  program = after("w", catalog_of(claims: claims))
-  expect program.shows("No loaded policy covers: kennel (in Last)")
-  expect program.text.contains("more years left out") and not program.text.contains("\nLast ")
 }

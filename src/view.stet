@@ -1,4 +1,4 @@
-// What every screen has: a heading that says what's being compared, and a line of keys.
+// What every screen has: a heading that says what's being compared, any warnings, and the keys.
 import unicode
 import extra/term_ui as ui
 import ./app { App }
@@ -9,12 +9,13 @@ import ./policy_view
 import ./ranking_view
 import ./terms_view
 import ./trial_line
+import ./warnings_view
 import ./wording
 
 pub fn show(edit state: App) {
   if not state.on_trial.is_empty() { trial_line.show(state) }
   heading(state.listing)
-  warn_of_unknown_coverages(state)
+  warnings_view.show(state)
   match state.screen {
     :ranking => ranking_view.show(edit state)
     :policy => policy_view.show(edit state)
@@ -48,22 +49,4 @@ fn heading(listed: Listing) {
   })
 
   if not listed.required.is_empty() { ui.label(" Must cover: {listed.required.join(", ")}") }
-}
-
-// Such a loss may be meant, but a misspelled coverage looks just the same.
-fn warn_of_unknown_coverages(state: App) {
-  (source, chosen) = (state.loaded, state.listing.year_index)
-  unknown = if state.screen is :terms(shown) {
-    shown.outlook.unknown_coverages
-  } else {
-    source.unknown_coverages([chosen])
-  }
-
-  if unknown.is_empty() { return }
-
-  names = unknown.map((name, year) => {
-    if year == chosen { name } else { "{name} (in {source.years[year].name})" }
-  })
-
-  ui.label(" No loaded policy covers: {names.join(", ")}", style: wording.losing)
 }
