@@ -8,10 +8,10 @@ import ./trial
 import ./warnings { Warnings }
 
 // Every screen but the ranking is about the selected policy.
-pub type Screen = ranking | policy | chart(Chart) | terms(TermsScreen)
+pub type Screen = ranking | policy | chart(Chart) | outlook(OutlookScreen)
 
-// The screen of what it takes to win.
-pub data TermsScreen {
+// The outlook is what it takes for a policy to win, which `w` shows.
+pub data OutlookScreen {
   // This ranks every year, so it's found just once for each listing.
   outlook: Frozen<Outlook>,
   is_from_policy: Bool,
@@ -102,26 +102,26 @@ pub fn App.open_policy(edit self) {
 
 pub fn App.has_rival(self) -> Bool { @selected_row() is not none and @listing.rows.size >= 2 }
 
-// True unless the screen of what it takes has figures for another listing or policy.
+// True unless the outlook's screen has figures for another listing or policy.
 spec fn App.is_outlook_fresh(self) -> Bool {
-  if @screen is :terms(shown) {
+  if @screen is :outlook(shown) {
     @selected_row() is some(row) and shown.outlook.value == Outlook.new(@listing, row)
   } else {
     true
   }
 }
 
-pub fn App.open_terms(edit self) {
+pub fn App.open_outlook(edit self) {
   require @has_rival()
 
-  claim @screen is :terms(_) and @is_outlook_fresh()
+  claim @screen is :outlook(_) and @is_outlook_fresh()
 
   found = Frozen.of(Outlook.new(@listing, @listed_row()))
-  @screen = :terms(TermsScreen { outlook: found, is_from_policy: @screen is :policy })
+  @screen = :outlook(OutlookScreen { outlook: found, is_from_policy: @screen is :policy })
 }
 
-pub fn App.close_terms(edit self) {
-  if @screen is :terms(shown) and shown.is_from_policy {
+pub fn App.close_outlook(edit self) {
+  if @screen is :outlook(shown) and shown.is_from_policy {
     @screen = :policy
   } else {
     @open_ranking()
@@ -238,11 +238,11 @@ pub fn App.end_trials(edit self) {
   @relist(Listing.new(@loaded, @listing.required, @listing.year_index))
 }
 
-pub fn App.is_typing(self) -> Bool { @screen is :terms(shown) and shown.field is not none }
+pub fn App.is_typing(self) -> Bool { @screen is :outlook(shown) and shown.field is not none }
 
 // Tries the field's value and closes it, or leaves it open with the reason for refusing that.
 pub fn App.submit_field(edit self) {
-  :terms(shown) = edit @screen else panic("only that screen has a field")
+  :outlook(shown) = edit @screen else panic("only that screen has a field")
   edit field = shown.field else panic("the field is open")
   value = shown.selected.read_typed(field.typed) catch refusal {
     field.refusal = refusal.message
@@ -264,7 +264,7 @@ fn App.relist(edit self, take next: Listing) {
   claim @keeps_policy_open(old self)
   claim if old @selected is some(at) and @listing.rows.any(row => row.policy == at) {
     @selected == at
-      and (@screen is :terms(_)) == (old @screen is :terms(_) and @listing.rows.size >= 2)
+      and (@screen is :outlook(_)) == (old @screen is :outlook(_) and @listing.rows.size >= 2)
   } else if @screen is :policy {
     @selected == old @selected
   } else {
@@ -280,7 +280,7 @@ fn App.relist(edit self, take next: Listing) {
 fn App.fit_screen_to_listing(edit self) {
   match @screen {
     :policy => {}
-    :terms(_) => if @has_rival() { @refresh_outlook() } else { @close_terms() }
+    :outlook(_) => if @has_rival() { @refresh_outlook() } else { @close_outlook() }
     // No key changes the listing under a chart, which has its own copy.
     :ranking | :chart(_) => if @selected_row() is none { @open_ranking() }
   }
@@ -288,5 +288,5 @@ fn App.fit_screen_to_listing(edit self) {
 
 fn App.refresh_outlook(edit self) {
   found = Frozen.of(Outlook.new(@listing, @listed_row()))
-  if edit @screen is :terms(shown) { shown.outlook = found }
+  if edit @screen is :outlook(shown) { shown.outlook = found }
 }

@@ -83,7 +83,7 @@ fn Visit.unknown_perils(self, has_every_year: Bool) -> List<Text> {
   names
 }
 
-type Screen = ranking | policy | chart | terms
+type Screen = ranking | policy | chart | outlook
 
 fn Visit.check_heading(self, screen: Screen, program: Program) {
   lost = cash(@losses().sum(loss => loss.cents))
@@ -106,7 +106,7 @@ fn Visit.check_heading(self, screen: Screen, program: Program) {
     lines.push("Must cover: {@ticked.map(peril => peril.name).join(", ")}")
   }
 
-  unknown = @unknown_perils(has_every_year: screen is :terms)
+  unknown = @unknown_perils(has_every_year: screen is :outlook)
   if unknown.is_empty() {
     expect not program.text.contains("No loaded policy")
   } else {
@@ -247,8 +247,8 @@ const term_titles: [Str] = [
   "Yearly limit",
 ]
 
-pub fn Visit.check_terms(self, selected: Int, program: Program) {
-  @check_heading(:terms, program)
+pub fn Visit.check_outlook(self, selected: Int, program: Program) {
+  @check_heading(:outlook, program)
   listed = @listed()
   plan = listed[@row]
   rows = List.filled_by(6, row => {

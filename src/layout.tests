@@ -137,8 +137,8 @@ fn amount_in(value: Value) -> Money? {
   }
 }
 
-fn Program.check_terms(self) {
-  :terms(shown) = @state.screen else panic("there's a rival")
+fn Program.check_outlook(self) {
+  :outlook(shown) = @state.screen else panic("there's a rival")
   at = @state.selected_policy()
   var values = [@state.loaded, @state.listing.catalog].flat_map(
     source => Term.all.map(row => row.value_in(source.policies[at]))
@@ -168,10 +168,10 @@ test "80 by 24 is room enough for a trial of every term, under a filter and a wa
   for row in Term.all {
     typed = if row is :customer_percent { "12.34" } else { random_amount(edit rng, digits).text() }
     program.press_and_check("\r{typed}x\r")
-    program.check_terms()
+    program.check_outlook()
     expect program.text.contains("but has to be")
     program.press_and_check("{backspace}\r{down}")
-    program.check_terms()
+    program.check_outlook()
   }
 
   expect not program.state.on_trial.is_empty()

@@ -50,7 +50,7 @@ pub fn show(edit state: App) {
     if ui.is_pressed(:char('t'), help: help) { state.switch_coverage() }
   }
 
-  if state.has_rival() and ui.is_pressed(:char('w'), help: "to win") { state.open_terms() }
+  if state.has_rival() and ui.is_pressed(:char('w'), help: "to win") { state.open_outlook() }
   if ui.is_pressed(:char('y'), help: "year") { state.picker = :year(listed.year_index) }
   if ui.is_pressed(:escape, help: "back") { state.open_ranking() }
 }

@@ -35,7 +35,7 @@ pub fn show(edit state: App) {
   })
 
   if ui.is_pressed(:enter, help: "open") { state.open_policy() }
-  if state.has_rival() and ui.is_pressed(:char('w'), help: "to win") { state.open_terms() }
+  if state.has_rival() and ui.is_pressed(:char('w'), help: "to win") { state.open_outlook() }
   if ui.is_pressed(:char('f'), help: "filter") { state.picker = :coverage(0) }
   if ui.is_pressed(:char('y'), help: "year") { state.picker = :year(listed.year_index) }
 }

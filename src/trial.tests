@@ -35,9 +35,9 @@ test "a gained coverage counts on every screen, and in every year" {
   expect charted.text.contains("Wins at 30 of these 51 sizes\nSteps of 100.00 in Ear infection")
   expect charted.shows("0.00 2,900.00 Accident Only (Burrow)")
 
-  terms = after("{gain_illness}w")
-  expect terms.shows("Premium 96.00 at most 191.14")
-  expect terms.shows("Long illness 2,476.00 6 +1,516.00")
+  outlook = after("{gain_illness}w")
+  expect outlook.shows("Premium 96.00 at most 191.14")
+  expect outlook.shows("Long illness 2,476.00 6 +1,516.00")
 
   expect after("{gain_illness}{escape}").shows("Accident Only (Burrow) covers accident, illness")
 }

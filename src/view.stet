@@ -4,10 +4,10 @@ import extra/term_ui as ui
 import ./app { App }
 import ./chart_view
 import ./listing { Listing }
+import ./outlook_view
 import ./pickers
 import ./policy_view
 import ./ranking_view
-import ./terms_view
 import ./trial_line
 import ./warnings_view
 import ./wording
@@ -20,7 +20,7 @@ pub fn show(edit state: App) {
     :ranking => ranking_view.show(edit state)
     :policy => policy_view.show(edit state)
     :chart(_) => chart_view.show(edit state)
-    :terms(_) => terms_view.show(edit state)
+    :outlook(_) => outlook_view.show(edit state)
   }
 
   if state.is_typing() {

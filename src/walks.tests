@@ -145,10 +145,10 @@ type Walk {
 }
 
 // It ends on the screen that it came from. The trials that it leaves are checked on the others too.
-fn Walk.browse_terms(edit self) {
+fn Walk.browse_outlook(edit self) {
   var selected = 0
   @program.press("w")
-  @visit.check_terms(selected, @program)
+  @visit.check_outlook(selected, @program)
   for _ in 0..5 {
     keys = match @rng.below(8) {
       0 => @visit.pick_year(edit @rng)
@@ -161,7 +161,7 @@ fn Walk.browse_terms(edit self) {
 
     @program.press(keys)
     if not @visit.has_rival() { return }
-    @visit.check_terms(selected, @program)
+    @visit.check_outlook(selected, @program)
   }
 
   @program.press(escape)
@@ -186,7 +186,7 @@ fn Walk.browse_ranking(edit self) {
   }
 
   if @has_trials and @visit.listed().size >= 2 and @rng.below(2) == 0 {
-    @browse_terms()
+    @browse_outlook()
     @visit.unlisted = none
     @visit.check_ranking(@program)
   }
@@ -215,7 +215,7 @@ fn Walk.browse_policy(edit self) {
   if @has_switches { @browse_switches() }
 
   if @has_trials and @visit.has_rival() and @rng.below(4) == 0 {
-    @browse_terms()
+    @browse_outlook()
     @visit.check_policy(@program)
   }
 
@@ -294,7 +294,7 @@ test "with few coverages, each screen warns of all the years that it shows" (see
   }))
 
   var walk = Walk { rng, visit, program: visit.start() }
-  walk.browse_terms()
+  walk.browse_outlook()
   walk.visit.check_ranking(walk.program)
 }
 

@@ -13,7 +13,7 @@ pub fn show(state: App) {
     }
     :policy | :chart(_) => warn_of_unknown(unknown_in(found, year))
     // This screen has figures for every year.
-    :terms(_) => warn_of_unknown(unknown_in_every_year(found, year))
+    :outlook(_) => warn_of_unknown(unknown_in_every_year(found, year))
   }
 }
 

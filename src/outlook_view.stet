@@ -1,7 +1,7 @@
-// One policy's terms: what each would have to be for a win, and how the policy does in each year.
+// One policy's outlook: what each term would have to be for a win, and how it does in each year.
 import extra/term_ui as ui
 import extra/tui { Style }
-import ./app { App, Field, TermsScreen }
+import ./app { App, Field, OutlookScreen }
 import ./listing { Listing }
 import ./need { Need }
 import ./outlook { Placing }
@@ -15,7 +15,7 @@ pub fn show(edit state: App) {
   listed = state.listing
   offer = listed.catalog.policies[state.selected_policy()]
   loaded = state.loaded.policies[state.selected_policy()]
-  :terms(shown) = edit state.screen else panic("this is the screen that's open")
+  :outlook(shown) = edit state.screen else panic("this is the screen that's open")
 
   var is_submitted = false
   title = "What it takes for {wording.full_name(offer)} to win"
@@ -38,7 +38,7 @@ pub fn show(edit state: App) {
 
   if ui.is_pressed(:enter, help: "try a value") { shown.field = Field {} }
   if ui.is_pressed(:char('y'), help: "year") { state.picker = :year(listed.year_index) }
-  if ui.is_pressed(:escape, help: "back") { state.close_terms() }
+  if ui.is_pressed(:escape, help: "back") { state.close_outlook() }
 }
 
 // Returns true at Enter.
@@ -94,7 +94,7 @@ fn Column.width(self, rows: [TermRow], is_stacked: Bool) -> Size {
   widest
 }
 
-fn terms_table(edit shown: TermsScreen, rows: [TermRow], room: Size) {
+fn terms_table(edit shown: OutlookScreen, rows: [TermRow], room: Size) {
   // Each column has a space or the scroll bar after it.
   is_stacked = Column.all.sum(column => column.width(rows, is_stacked: false) + 1) > room
   columns = Column.all.map(c => ui.TableColumn {
