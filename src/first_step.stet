@@ -7,8 +7,8 @@ import ./sweep
 
 const candidate_count = 10
 
-// Without this, a claim of nothing would be charted in cents.
-const least_reach: Amount = 25
+// A first step reaches at least this size, or a claim of nothing would be charted in cents.
+const least_reach: Amount = 50
 
 // Returns the finest of the candidates that show the policy start or stop winning most often.
 pub fn choose(listed: Listing, own: Size, varied: Size) -> Zoom {
@@ -36,7 +36,7 @@ pub fn choose(listed: Listing, own: Size, varied: Size) -> Zoom {
     }
   }
 
-  finest = scale.zoom_to_reach(max(listed.year().claims[varied].amount, least_reach) * 2)
+  finest = scale.zoom_to_reach(max(listed.year().claims[varied].amount * 2, least_reach))
   var best = finest, most = 0
   for zoom in finest..min(finest + candidate_count, widest_zoom + 1) {
     changes = change_count(listed, own, varied, zoom)
@@ -83,18 +83,18 @@ fn zoom_past_deductibles(listed: Listing, varied: Size) -> Zoom {
   claim every finer in 0..result { not reaches(listed, varied, scale.step_at(finer).units) }
 
   size = listed.year().claims[varied].amount
-  var reach: Money = max(size, least_reach)
+  var largest: Money = size
   for row in 0..listed.rows.size {
-    invariant reach >= size and reach >= least_reach
-    invariant every done in 0..row { reach.units >= deductibles(listed.policy_at(done)) }
+    invariant largest >= size
+    invariant every done in 0..row { largest.units >= deductibles(listed.policy_at(done)) }
 
-    // It reaches no further than it has to, which is why no finer step would do.
-    invariant reach == max(size, least_reach)
-      or any done in 0..row { reach.units == deductibles(listed.policy_at(done)) }
+    // It's no larger than it has to be, which is why no finer step would do.
+    invariant largest == size
+      or any done in 0..row { largest.units == deductibles(listed.policy_at(done)) }
 
     offer = listed.policy_at(row)
-    reach = max(reach, offer.claim_deductible + offer.yearly_deductible)
+    largest = max(largest, offer.claim_deductible + offer.yearly_deductible)
   }
 
-  scale.zoom_to_reach(reach * 2)
+  scale.zoom_to_reach(max(largest * 2, least_reach))
 }

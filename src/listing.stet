@@ -1,7 +1,7 @@
 // The ranking for one choice of coverages and sample year. A new choice makes a new Listing.
 import ./catalog { Catalog, Year }
 import ./policy { Policy }
-import ./ranking { Standing, is_in_order, offers, rank }
+import ./ranking { Standing, is_in_order, price_listed, rank }
 
 pub type Listing {
   pub readonly catalog: Frozen<Catalog>,
@@ -12,7 +12,8 @@ pub type Listing {
   row_by_policy: List<Size?>,
 }
   claim @year_index < @catalog.years.size
-  claim @rows == rank(offers(@catalog.policies, @required, @catalog.years[@year_index].claims))
+  claim @rows
+    == rank(price_listed(@catalog.policies, @required, @catalog.years[@year_index].claims))
   claim every row in @rows { row.policy < @catalog.policies.size }
   claim is_index(@row_by_policy, @rows) and @row_by_policy.size == @catalog.policies.size
   claim is_in_order(@rows)
@@ -27,7 +28,7 @@ pub fn Listing.new(
 ) -> Listing {
   require year_index < source.years.size
 
-  rows = rank(offers(source.policies, required, source.years[year_index].claims))
+  rows = rank(price_listed(source.policies, required, source.years[year_index].claims))
   row_by_policy = index_by_policy(rows, source.policies.size)
   Listing { catalog: source, required, year_index, rows, row_by_policy }
 }

@@ -3,41 +3,41 @@ import ./money { Money }
 import ./policy { Claim, Policy }
 
 // `policy` is a position in the list of all policies.
-pub data Offer { policy: Size, total: Money }
+pub data Priced { policy: Size, total: Money }
 pub data Standing { policy: Size, total: Money, rank: Size }
 
-spec fn in_file_order(priced: [Offer]) -> Bool {
+spec fn in_file_order(priced: [Priced]) -> Bool {
   every j in 0..priced.size {
     every i in 0..j { priced[i].policy < priced[j].policy }
   }
 }
 
 // Prices each policy that has all of the required coverages.
-pub fn offers(policies: [Policy], required: [Text], claims: [Claim]) -> List<Offer> {
-  claim every offer in result {
-    offer.policy < policies.size and offer.total == policies[offer.policy].yearly_cost(claims)
+pub fn price_listed(policies: [Policy], required: [Text], claims: [Claim]) -> List<Priced> {
+  claim every entry in result {
+    entry.policy < policies.size and entry.total == policies[entry.policy].yearly_cost(claims)
   }
 
   claim every i in 0..policies.size {
-    result.count(offer => offer.policy == i)
+    result.count(entry => entry.policy == i)
       == if required.all(coverage => policies[i].covers.has(coverage)) { 1 } else { 0 }
   }
 
   claim in_file_order(result)
 
-  var found = List<Offer>()
+  var found = List<Priced>()
   for at, candidate in policies {
-    invariant every offer in found {
-      offer.policy < at and offer.total == policies[offer.policy].yearly_cost(claims)
+    invariant every entry in found {
+      entry.policy < at and entry.total == policies[entry.policy].yearly_cost(claims)
     }
 
     invariant every i in 0..at {
-      found.count(offer => offer.policy == i)
+      found.count(entry => entry.policy == i)
         == if required.all(coverage => policies[i].covers.has(coverage)) { 1 } else { 0 }
     }
 
     if required.all(coverage => candidate.covers.has(coverage)) {
-      found.push(Offer { policy: at, total: candidate.yearly_cost(claims) })
+      found.push(Priced { policy: at, total: candidate.yearly_cost(claims) })
     }
   }
 
@@ -55,8 +55,8 @@ pub spec fn is_in_order(rows: [Standing]) -> Bool {
 }
 
 // Puts the cheapest first. Equal totals share a rank and keep their order, as in 1, 2, 2, 4.
-pub fn rank(unranked: [Offer]) -> List<Standing> {
-  claim is_permutation(result.map(row => Offer { policy: row.policy, total: row.total }), unranked)
+pub fn rank(unranked: [Priced]) -> List<Standing> {
+  claim is_permutation(result.map(row => Priced { policy: row.policy, total: row.total }), unranked)
   claim every row in result {
     row.rank == 1 + unranked.count(other => other.total < row.total)
   }
@@ -69,16 +69,16 @@ pub fn rank(unranked: [Offer]) -> List<Standing> {
     every b in result { (a.rank < b.rank) == (a.total < b.total) }
   }
 
-  sorted = unranked.sorted_by(offer => offer.total)
+  sorted = unranked.sorted_by(entry => entry.total)
 
-  sorted.map(offer => Standing {
-    policy: offer.policy,
-    total: offer.total,
-    rank: 1 + cheaper_count(sorted, offer.total),
+  sorted.map(entry => Standing {
+    policy: entry.policy,
+    total: entry.total,
+    rank: 1 + cheaper_count(sorted, entry.total),
   })
 }
 
-fn cheaper_count(sorted: [Offer], total: Money) -> Size {
+fn cheaper_count(sorted: [Priced], total: Money) -> Size {
   claim if every i in 0..sorted.size {
     every j in i..sorted.size { sorted[i].total <= sorted[j].total }
   } {

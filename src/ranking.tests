@@ -5,7 +5,7 @@ const policies = [
 ]
 
 fn listed(required: [Text]) -> List<Size> {
-  offers(policies, required, []).map(offer => offer.policy)
+  price_listed(policies, required, []).map(entry => entry.policy)
 }
 
 test "a policy is listed only if it has every required coverage" {
@@ -16,7 +16,7 @@ test "a policy is listed only if it has every required coverage" {
 }
 
 test "an uncovered loss sinks a low premium" {
-  ranked = rank(offers(policies, [], [Claim { coverage: "flood", amount: 1000 }]))
+  ranked = rank(price_listed(policies, [], [Claim { coverage: "flood", amount: 1000 }]))
   expect ranked == [
     Standing { policy: 2, total: 150, rank: 1 },
     Standing { policy: 1, total: 300, rank: 2 },
@@ -26,12 +26,12 @@ test "an uncovered loss sinks a low premium" {
 
 test "equal totals share a rank and keep their order, and a cent parts them" {
   totals: List<Money> = [20, 20.01, 10, 20]
-  ranked = rank(List.filled_by(totals.size, at => Offer { policy: at, total: totals[at] }))
+  ranked = rank(List.filled_by(totals.size, at => Priced { policy: at, total: totals[at] }))
   expect ranked.map(row => (row.rank, row.policy)) == [(1, 2), (2, 0), (2, 3), (4, 1)]
 }
 
 test "many policies that tie stay in the file's order" {
-  unranked = List.filled_by(300, at => Offer { policy: at, total: Money.units(at * 7 % 3) })
+  unranked = List.filled_by(300, at => Priced { policy: at, total: Money.units(at * 7 % 3) })
   order = rank(unranked).map(row => (row.total, row.policy))
   expect order.size == 300 and order.is_sorted()
 }

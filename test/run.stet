@@ -1,6 +1,8 @@
 // Types into the built program, PROGRAM, on a terminal of its own, and checks what it draws.
 //
-// Keep this to starting, a key or two and quitting. Test whole screens with a ui.Session.
+// It makes four visits with 2,000 policies, to see that the slow keys work at that size: two to a
+// chart, one to what it takes, and one that switches a coverage. Each looks for just a phrase after
+// its keys. To test a whole screen, use src/driver.tests.
 import exec
 import io
 import net
