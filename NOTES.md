@@ -27,7 +27,7 @@ None.
 - The selection follows its policy to another year or filter, and goes to the top if that policy is filtered out.
 
 ### Charts
-- The steps go 0.01, 0.02, 0.05, 0.10 and so on.
+- The steps go 0.01, 0.02, 0.05, 0.10 and so on. After the year's last claim, `c` takes the first.
 - The first step, also after `c`, is one of ten candidates: the finest step that reaches 50 and twice the claim, and the next nine, or as many as there are. It's the one whose 51 sizes from 0 have the most neighboring pairs in which the policy wins at just one size, and the finest of several. If no candidate has such a pair, it's the finest step that reaches 50, twice the claim and twice any listed policy's deductibles, or else the widest.
 - The cursor starts on the claim's own size, and keeps its size when the step changes. If that falls between two steps, it takes the lower. Moving past an edge brings further sizes into view.
 - Even a gap of a cent gets a bar. Wins and losses each get at least a row, so the two sides' scales can differ, and each is labeled.
@@ -35,32 +35,33 @@ None.
 ### What it takes to win
 - The screen opens on the premium, and keeps its selected term through a trial or a change of year.
 - A blank limit reads "no limit", and is more generous than any amount. A share has no trailing zeros.
-- A field holds a cell's contents: spaces around the value are ignored, and CSV's quotes are refused. The reason is the file's message without a line number, and stays until the next Enter. While a field is open, `q`, `u` and `y` are typed into it too, and the selection can't move.
+- A field holds a cell's contents, and Escape cancels it. Spaces around the value are ignored, and CSV's quotes are refused. The reason is the file's message without a line number, and stays until the next Enter. While a field is open, `q`, `u` and `y` are typed into it too, and the selection can't move.
 
 ### Trials
-- A term is on trial if its value differs from the loaded one, however it's written, so `500.0` ends a trial of a loaded `500`.
+- Trials outlast a change of year or filter, and a tried coverage counts for every claim that needs it, in every year.
+- Going back to what was loaded ends just that trial, whether by a second `t` or by entering the loaded value, however it's written. Until then, a term's row shows the loaded value too.
+- The line of trials has the file's order. If the names don't all fit, the open or selected one comes first, the others follow until one wouldn't fit whole, and the rest are counted, as in "and 2 more". Only the first name can be cut short. It keeps at least four columns, so at about 40 columns or fewer the count can be cut.
 - A policy's coverages are named as they're tried: the loaded ones that it has, in the loaded order, and then the gained ones, in the order gained. `t` may take away the last one, which a file can't do. The policy then covers "nothing", and every loss is uncovered.
 - The two warnings, and the coverages that the filter offers, go by the files alone. Which policies pass the filter goes by the tried coverages.
 - If `t` or `u` takes an open policy off the list, its screen stays, and names the ticked coverages that it lacks. It has no chart and no `w` until it's listed again, and Escape goes to the top of the ranking. If `u` leaves the screen of what it takes without its policy or without a rival, that screen closes as it does on Escape.
 - `t`, `w` and `u` are in the key hints only when they'd do something. None works while a picker is open.
 
 ### The two warnings
-- On the screen of what it takes, "No loaded policy covers" names the chosen year's coverages first. The other years' follow, by year and then by claim, whether or not those years are in view.
-- "No sample claim needs" has a line of its own, whatever the year and the filter. Each coverage is named once, as it's first spelled. Those that the fewest policies have come first, and equal counts go by first appearance in the file.
+- "No loaded policy covers" is on every screen, and goes by the chosen year. On the screen of what it takes, the other years' coverages follow, by year and then by claim, whether or not those years are in view. Each of those has the first year that needs it, as in "ilness (in Long illness)".
+- "No sample claim needs" is only on the ranking, on a line of its own, whatever the year and the filter. Each coverage is named once, as it's first spelled. Those that the fewest policies have come first, and equal counts go by first appearance in the file.
 
 ### Small terminals
 - If the terminal is too narrow, names are cut short first. Then the ranking leaves out the premium and the cost on claims, the causes leave out the difference, and a chart draws only the bars around its cursor. A loaded value that doesn't fit beside the tried one goes on a second line of its term's row.
-- The first name in the line of trials keeps at least four columns, so at about 40 columns or fewer the count can be cut.
 - If the terminal is too short, a policy's screen leaves out its coverages and terms, and then the causes, to keep the claims in view.
 - If the years don't all fit on the screen of what it takes, those around the chosen one are shown. With under three rows for them, their headings go first, and then the count of those left out.
 
 ### Reading the files
 - Names of columns, coverages, years, policies and insurers match whatever their case, the spaces around them, the kind or number of spaces between their words, and any invisible characters. One insurer can't have two policies of the same name.
-- The invisible characters are those that Unicode calls default-ignorable, such as U+200B. A whole line that has only those and spaces is skipped, as an empty one is.
-- Any of Unicode's spaces and line breaks count toward a run that shows as one space, and so do invisible characters between them.
+- The invisible characters are those that Unicode calls default-ignorable, such as U+200B. A cell, one of a policy's coverages or a whole line that has only those and spaces is read as an empty one is. A number with one in it is refused.
+- In a name or a description, a run of any of Unicode's spaces and line breaks shows as one space, even with invisible characters between them.
 - A comma or a line break inside one of a policy's coverages is a mistake, since it may have been meant as two.
-- An amount has at most two decimals, so `1.500` is refused and not guessed at. No amount, and no year's losses together, may pass 1,000,000,000,000, which keeps the arithmetic exact in 64 bits.
+- An amount has at most two decimals, so `1.500` is refused and not guessed at.
 - The message for a bare percentage between 0 and 1 quotes it and asks for the % sign, even if it has another fault, as `0.125` and `.2` do.
-- The first mistake in a file stops the program with exit code 1, as does a file with no policies or no years.
-- The headings can run on into a row too. A row that runs on is reported ahead of a wrong count of cells, and of a bad byte in it. If a misplaced quotation mark stops a row from being read, that line counts as its last. One that's never closed is reported as just that.
+- A mistake gives exit code 1, and so does a file with no policies or no years. The policies are read first.
+- Two stray quotation marks can make one row out of two. So a row of several lines, even the row of headings, is refused as running on if its first and last lines each have enough commas to be a whole row, counting those inside quotes. That is reported ahead of a wrong count of cells, and of a bad byte in it. If a misplaced quotation mark stops a row from being read, that line counts as its last. One that's never closed is reported as just that.
 - A byte that isn't UTF-8 is a mistake on its line, even in a column that's otherwise ignored.

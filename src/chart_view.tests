@@ -70,7 +70,7 @@ test "a chart opens on both ends of a win, however steep a rival's deductible is
   expect screen.contains("\n220.00 580.00 Half\n")
 }
 
-test "the first look in README.md, and the claim after it" {
+test "the sample's first chart, and the claim after it" {
   first = after("\r\r").text
   expect first.contains("Wins at 33 of these 51 sizes\nSteps of 50.00 in Checkup")
   expect first.contains("\n0.00 1,600.00 Everyday (Northpaw)\n1,650.00 2,500.00 Premier")

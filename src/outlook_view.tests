@@ -110,7 +110,7 @@ const essential_line = "Trying other terms for: Essential (Burrow)"
 // Essential is eighth, and its yearly deductible is the third row.
 const try_essential = "{down.repeat(7)}w{down}{down}\r100\r"
 
-test "the walk through two trials in README.md" {
+test "two trials take a policy from eighth to first, and u takes it back" {
   var program = after("{down.repeat(7)}w")
   expect program.shows("Typical year 1,028.73 8 +397.58") and program.text.count("not alone") == 6
 

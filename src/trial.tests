@@ -16,7 +16,7 @@ fn Program.is_trying(self) -> Bool { @text.contains("Trying other terms") }
 // Accident Only is second, and so is Ear infection.
 const gain_illness = "{down}\r{down}t"
 
-test "the walk through a gained coverage in README.md" {
+test "a gained coverage takes a policy from second to first, until the trial ends" {
   expect after("{down}\r").stands(2, "831.75")
 
   var program = after(gain_illness)
