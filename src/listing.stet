@@ -47,11 +47,7 @@ fn index_by_policy(rows: [Standing], policy_count: Size) -> List<Size?> {
   claim result.size == policy_count and is_index(result, rows)
 
   var found: List<Size?> = List.filled(policy_count, none)
-  for at, row in rows {
-    invariant found.size == policy_count and is_index(found, rows[..at])
-
-    found[row.policy] = at
-  }
+  for at, row in rows { found[row.policy] = at }
 
   found
 }
