@@ -17,7 +17,12 @@ pub fn show(state: App) {
   }
 }
 
-fn unknown_in(found: Warnings, year: Size) -> Text { found.unknown[year].keys().join(", ") }
+fn unknown_in(found: Warnings, year: Size) -> Text {
+  // `keys` would copy every name, for every frame.
+  var names = List<Str>()
+  for name in found.unknown[year] { names.push(name) }
+  names.join(", ")
+}
 
 fn unknown_in_every_year(found: Warnings, chosen: Size) -> Text {
   var names = unknown_in(found, chosen)
